@@ -1,0 +1,95 @@
+// The bus file, which describes the wire, the controllers on it and the messages that they send.
+import json { Json }
+
+// About 31 years, in microseconds. Times are bounded only so that their sums can't overflow.
+pub const max_time = 1_000_000_000_000_000
+
+// A length of simulated time, in microseconds.
+pub type Span = Int where 1 <= it <= max_time
+
+// Positions in a Network's lists.
+pub type ControllerId = Size
+pub type MessageId = Size
+
+// A name has to be one word in the lines that controllers read and write.
+pub type Name = Text where is_name(it), "must be made of ASCII letters, digits, _, - and ."
+pub type CommandLine = List<Text> where not it.is_empty(), "must name a program"
+pub type MailboxCount = Int where it >= 1
+
+pub data Controller { name: Name, command: CommandLine, mailboxes: MailboxCount }
+
+pub data Message {
+  name: Name,
+  priority: Int,  // The lowest number is the most urgent.
+  sender: ControllerId,
+  subscribers: List<ControllerId>,
+  max_bytes: Size,
+  deadline: Span,
+  is_queued: Bool,  // Each offer needs a mailbox of its own, and never overwrites another.
+}
+
+pub data Timing { tick_us: Span, frame_us: Span, byte_us: Size }
+pub data Network { timing: Timing, controllers: List<Controller>, messages: List<Message> }
+
+pub data Invalid { reason: Text }
+
+// The file's own shape, in which a message refers to controllers by name.
+data BusFile is Json { timing: Timing, controllers: List<Controller>, messages: List<MessageEntry> }
+
+data MessageEntry {
+  name: Name,
+  priority: Int,
+  sender: Name,
+  subscribers: List<Name> = [],
+  max_bytes: Size,
+  deadline_us: Span,
+  queued: Bool = false,
+}
+
+fn is_name(text: Str) -> Bool {
+  not text.is_empty() and text.bytes.all(c => c.is_letter() or c.is_digit() or c is '_' | '-' | '.')
+}
+
+// How long a payload of this size occupies the wire.
+pub fn Timing.wire_time(self, bytes: Size) -> Int { @frame_us + @byte_us * bytes }
+
+// Reads a bus file. Its messages come out with the most urgent first.
+pub fn parse(text: [u8]) -> Network {
+  file = json.decode_strict<BusFile>(text) catch e { fail Invalid { reason: "{e}" } }
+  check_distinct("two controllers are named", file.controllers.map(each => "{each.name}"))
+  check_distinct("two messages are named", file.messages.map(each => "{each.name}"))
+  check_distinct("two messages have priority", file.messages.map(each => "{each.priority}"))
+
+  var messages = file.messages.map(entry => file.resolve(entry))
+  messages.sort_by(message => message.priority)
+  Network { timing: file.timing, controllers: file.controllers, messages }
+}
+
+fn check_distinct(complaint: Str, values: [Text]) {
+  var seen = Set<Text>()
+  for value in values {
+    if not seen.add(value) { fail Invalid { reason: "{complaint} {value}" } }
+  }
+}
+
+fn BusFile.resolve(self, entry: MessageEntry) -> Message {
+  check_distinct("{entry.name} repeats the subscriber", entry.subscribers.map(name => "{name}"))
+  if i128(@timing.byte_us) * entry.max_bytes + @timing.frame_us > max_time {
+    fail Invalid { reason: "{entry.name} could occupy the wire for over {max_time} us" }
+  }
+
+  Message {
+    name: entry.name,
+    priority: entry.priority,
+    sender: @controller_named(entry.sender, entry),
+    subscribers: entry.subscribers.map(name => @controller_named(name, entry)),
+    max_bytes: entry.max_bytes,
+    deadline: entry.deadline_us,
+    is_queued: entry.queued,
+  }
+}
+
+fn BusFile.controller_named(self, name: Str, entry: MessageEntry) -> ControllerId {
+  @controllers.find_where(controller => controller.name == name)
+    else fail Invalid { reason: "{entry.name} names {name}, which isn't a controller" }
+}
