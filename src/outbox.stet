@@ -51,14 +51,13 @@ pub fn Outbox.offer(edit self, take payload: Payload, has_free_mailbox: Bool) ->
   :accepted
 }
 
-// Puts the oldest offer on the wire, and returns its size.
-pub fn Outbox.start_sending(edit self) -> Size {
+// Puts the oldest offer on the wire, and returns what it carries.
+pub fn Outbox.start_sending(edit self) -> Payload {
   require @on_wire is none, @queue.size > 0
 
   payload = @queue.pop_front() else panic("the queue isn't empty")
-  size = payload.size
   @on_wire = payload
-  size
+  payload
 }
 
 pub fn Outbox.finish_sending(edit self) -> Payload {

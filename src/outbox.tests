@@ -4,7 +4,7 @@ test "a new offer overwrites the one that's waiting, even if there's a free mail
   var outbox = Outbox(samples.message("speed", 1, 0))
   expect outbox.offer([1], true) == :accepted
   expect outbox.offer([2], each(true, false)) == :overwrote
-  expect outbox.start_sending() == 1 and outbox.finish_sending() == [2]
+  expect outbox.start_sending() == [2] and outbox.finish_sending() == [2]
   expect outbox.counts == Counts { offered: 2, delivered: 1, overwritten: 1 }
 }
 
@@ -21,6 +21,6 @@ test "queued offers all go, oldest first" {
   var outbox = Outbox(Message { ..samples.message("block", 1, 0), is_queued: true })
   expect outbox.offer([1], true) == :accepted and outbox.offer([2, 2], true) == :accepted
   expect outbox.offer([3], false) == :refused
-  expect outbox.start_sending() == 1 and outbox.finish_sending() == [1]
-  expect outbox.start_sending() == 2 and outbox.finish_sending() == [2, 2]
+  expect outbox.start_sending() == [1] and outbox.finish_sending() == [1]
+  expect outbox.start_sending() == [2, 2] and outbox.finish_sending() == [2, 2]
 }

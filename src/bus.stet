@@ -1,0 +1,160 @@
+// The wire and the mailboxes, on a simulated clock. Nothing here can see the real one.
+import ./network { ControllerId, MailboxCount, MessageId, Network, Timing }
+import ./outbox { Outbox, Payload, Verdict }
+
+pub data Offer { message: MessageId, payload: Payload }
+pub data Event { at: Int, message: MessageId, kind: EventKind, payload: Payload }
+pub type EventKind = offered(Verdict) | started | delivered
+pub data Transmission { message: MessageId, ends: Int }
+
+// Times are in microseconds since the run began.
+pub type Bus {
+  timing: Timing,
+  mailboxes: List<MailboxCount>,        // There's a count for each controller,
+  pub readonly outboxes: List<Outbox>,  // and an outbox for each message.
+  pub readonly now: Int = 0,
+  wire: Transmission? = none,
+}
+  // No controller holds more offers than it has mailboxes.
+  claim every controller, limit in @mailboxes { held_by(@outboxes, controller) <= limit }
+  // The wire carries one message at a time.
+  claim every id, outbox in @outboxes {
+    (outbox.on_wire is not none) == (@wire is some(current) and current.message == id)
+  }
+  claim if @wire is some(current) { current.message < @outboxes.size and @now < current.ends }
+
+spec fn held_by(outboxes: [Outbox], controller: Int) -> Int {
+  outboxes.sum(outbox => if outbox.message.sender != controller {
+    0
+  } else {
+    outbox.queue.size + (if outbox.on_wire is none { 0 } else { 1 })
+  })
+}
+
+spec fn is_most_urgent(outboxes: [Outbox], id: Int) -> Bool {
+  0 <= id < outboxes.size and outboxes[id].queue.size > 0 and every other in outboxes {
+    if other.queue.size > 0 { outboxes[id].message.priority <= other.message.priority }
+  }
+}
+
+spec fn is_quiet(outboxes: [Outbox]) -> Bool {
+  every outbox in outboxes { outbox.queue.size == 0 }
+}
+
+pub fn Bus.new(network: Network) -> Bus {
+  Bus {
+    timing: network.timing,
+    mailboxes: network.controllers.map(controller => controller.mailboxes),
+    outboxes: network.messages.map(message => Outbox(message)),
+  }
+}
+
+// Takes an offer at the present time. It competes for the wire from the next `step`, so all the
+// offers of a tick compete as equals.
+pub fn Bus.offer(edit self, offer: Offer) -> Event uses nothing {
+  require offer.message < @outboxes.size
+
+  claim @wire == old @wire and @now == old @now
+  claim @outboxes.size == old @outboxes.size
+  claim every id, outbox in @outboxes {
+    outbox.on_wire == (old @outboxes)[id].on_wire
+      and outbox.counts.offered
+        == (old @outboxes)[id].counts.offered + (if id == offer.message { 1 } else { 0 })
+  }
+
+  // An offer is refused only if its sender's mailboxes are all full.
+  claim if result.kind is :offered(:refused) {
+    sender = @outboxes[offer.message].message.sender
+    held_by(@outboxes, sender) == @mailboxes[sender]
+  }
+
+  has_free_mailbox = @has_free_mailbox(@outboxes[offer.message].message.sender)
+  verdict = @outboxes[offer.message].offer(offer.payload, has_free_mailbox)
+  Event { at: @now, message: offer.message, kind: :offered(verdict), payload: offer.payload }
+}
+
+fn Bus.has_free_mailbox(self, controller: ControllerId) -> Bool {
+  claim result == (held_by(@outboxes, controller) < @mailboxes[controller])
+
+  held =
+    @outboxes.sum(outbox => if outbox.message.sender == controller { outbox.waiting() } else { 0 })
+  held < @mailboxes[controller]
+}
+
+// Runs the wire to its next event, or returns none once the clock has reached `until`. Nothing
+// starts at `until` itself, since the offers of that moment haven't been made yet.
+pub fn Bus.step(edit self, until: Int) -> Event? uses nothing {
+  require @now <= until
+
+  claim old @now <= @now <= until
+  claim if result is none { @now == until }
+
+  // Whenever the wire is free, the most urgent waiting message goes next, at once.
+  claim if old @wire is none and old @now < until and not is_quiet(old @outboxes) {
+    @now == old @now and @wire is some(next) and is_most_urgent(old @outboxes, next.message)
+  }
+
+  // A transmission is never interrupted. It goes on, or is delivered at its time as it was sent.
+  claim if old @wire is some(current) {
+    sent = (old @outboxes)[current.message].on_wire
+    if until < current.ends {
+      result is none and @wire == current and @outboxes[current.message].on_wire == sent
+    } else {
+      result is some(event)
+        and event.kind is :delivered
+        and event.at == current.ends
+        and event.message == current.message
+        and sent == event.payload
+        and @now == current.ends
+        and @wire is none
+    }
+  }
+
+  if @wire is some(current) {
+    if current.ends <= until { return @finish(current) }
+  } else if @now < until and @most_urgent() is some(winner) {
+    return @start(winner)
+  }
+
+  @now = until
+  none
+}
+
+fn Bus.most_urgent(self) -> MessageId? {
+  claim if result is some(id) { is_most_urgent(@outboxes, id) } else { is_quiet(@outboxes) }
+
+  var winner: MessageId? = none
+  for id, outbox in @outboxes {
+    invariant if winner is some(best) {
+      is_most_urgent(@outboxes[..id], best)
+    } else {
+      is_quiet(@outboxes[..id])
+    }
+
+    if outbox.queue.is_empty() { continue }
+    if winner is some(best) and @outboxes[best].message.priority <= outbox.message.priority {
+      continue
+    }
+
+    winner = id
+  }
+
+  winner
+}
+
+fn Bus.start(edit self, message: MessageId) -> Event {
+  require @wire is none
+
+  payload = @outboxes[message].start_sending()
+  @wire = Transmission { message, ends: @now + @timing.wire_time(payload.size) }
+  Event { at: @now, message, kind: :started, payload }
+}
+
+fn Bus.finish(edit self, current: Transmission) -> Event {
+  require @wire == current
+
+  @now = current.ends
+  @wire = none
+  payload = @outboxes[current.message].finish_sending()
+  Event { at: @now, message: current.message, kind: :delivered, payload }
+}
