@@ -1,10 +1,12 @@
 // The wire and the mailboxes, on a simulated clock. Nothing here can see the real one.
+import ./delays { Delay, Holder }
+import ./meter { Meter }
 import ./network { ControllerId, MailboxCount, MessageId, Network, Timing }
-import ./outbox { Outbox, Payload, Verdict }
+import ./outbox { Outbox, Payload, Room, Verdict }
 
 pub data Offer { message: MessageId, payload: Payload }
 pub data Event { at: Int, message: MessageId, kind: EventKind, payload: Payload }
-pub type EventKind = offered(Verdict) | started | delivered
+pub type EventKind = offered(Verdict) | started | delivered(Delay)
 pub data Transmission { message: MessageId, ends: Int }
 
 // Times are in microseconds since the run began.
@@ -12,7 +14,7 @@ pub type Bus {
   timing: Timing,
   mailboxes: List<MailboxCount>,        // There's a count for each controller,
   pub readonly outboxes: List<Outbox>,  // and an outbox for each message.
-  pub readonly now: Int = 0,
+  pub readonly meter: Frozen<Meter>,    // The waits that begin at one tick share a reading.
   wire: Transmission? = none,
 }
   // No controller holds more offers than it has mailboxes.
@@ -21,7 +23,9 @@ pub type Bus {
   claim every id, outbox in @outboxes {
     (outbox.on_wire is not none) == (@wire is some(current) and current.message == id)
   }
-  claim if @wire is some(current) { current.message < @outboxes.size and @now < current.ends }
+  claim if @wire is some(current) {
+    current.message < @outboxes.size and @meter.now < current.ends
+  }
 
 spec fn held_by(outboxes: [Outbox], controller: Int) -> Int {
   outboxes.sum(outbox => if outbox.message.sender != controller {
@@ -46,6 +50,7 @@ pub fn Bus.new(network: Network) -> Bus {
     timing: network.timing,
     mailboxes: network.controllers.map(controller => controller.mailboxes),
     outboxes: network.messages.map(message => Outbox(message)),
+    meter: Frozen.of(Meter(network.messages.size)),
   }
 }
 
@@ -54,7 +59,7 @@ pub fn Bus.new(network: Network) -> Bus {
 pub fn Bus.offer(edit self, offer: Offer) -> Event uses nothing {
   require offer.message < @outboxes.size
 
-  claim @wire == old @wire and @now == old @now
+  claim @wire == old @wire and @meter.now == old @meter.now
   claim @outboxes.size == old @outboxes.size
   claim every id, outbox in @outboxes {
     outbox.on_wire == (old @outboxes)[id].on_wire
@@ -68,30 +73,41 @@ pub fn Bus.offer(edit self, offer: Offer) -> Event uses nothing {
     held_by(@outboxes, sender) == @mailboxes[sender]
   }
 
-  has_free_mailbox = @has_free_mailbox(@outboxes[offer.message].message.sender)
-  verdict = @outboxes[offer.message].offer(offer.payload, has_free_mailbox)
-  Event { at: @now, message: offer.message, kind: :offered(verdict), payload: offer.payload }
+  room = @room(@outboxes[offer.message].message.sender)
+  verdict = @outboxes[offer.message].offer(offer.payload, room, @meter)
+  Event { at: @meter.now, message: offer.message, kind: :offered(verdict), payload: offer.payload }
 }
 
-fn Bus.has_free_mailbox(self, controller: ControllerId) -> Bool {
-  claim result == (held_by(@outboxes, controller) < @mailboxes[controller])
+fn Bus.room(self, controller: ControllerId) -> Room {
+  claim (result is :free) == (held_by(@outboxes, controller) < @mailboxes[controller])
 
   held =
     @outboxes.sum(outbox => if outbox.message.sender == controller { outbox.waiting() } else { 0 })
-  held < @mailboxes[controller]
+  if held < @mailboxes[controller] { return :free }
+
+  var holders = List<Holder>()
+  for id, outbox in @outboxes {
+    if outbox.message.sender == controller and outbox.waiting() > 0 {
+      holders.push(Holder { message: id, mailboxes: outbox.waiting() })
+    }
+  }
+
+  :full(holders)
 }
 
 // Runs the wire to its next event, or returns none once the clock has reached `until`. Nothing
 // starts at `until` itself, since the offers of that moment haven't been made yet.
 pub fn Bus.step(edit self, until: Int) -> Event? uses nothing {
-  require @now <= until
+  require @meter.now <= until
 
-  claim old @now <= @now <= until
-  claim if result is none { @now == until }
+  claim old @meter.now <= @meter.now <= until
+  claim if result is none { @meter.now == until }
 
   // Whenever the wire is free, the most urgent waiting message goes next, at once.
-  claim if old @wire is none and old @now < until and not is_quiet(old @outboxes) {
-    @now == old @now and @wire is some(next) and is_most_urgent(old @outboxes, next.message)
+  claim if old @wire is none and old @meter.now < until and not is_quiet(old @outboxes) {
+    @meter.now == old @meter.now
+      and @wire is some(next)
+      and is_most_urgent(old @outboxes, next.message)
   }
 
   // A transmission is never interrupted. It goes on, or is delivered at its time as it was sent.
@@ -101,22 +117,23 @@ pub fn Bus.step(edit self, until: Int) -> Event? uses nothing {
       result is none and @wire == current and @outboxes[current.message].on_wire == sent
     } else {
       result is some(event)
-        and event.kind is :delivered
+        and event.kind is :delivered(_)
         and event.at == current.ends
         and event.message == current.message
-        and sent == event.payload
-        and @now == current.ends
+        and sent?.payload == event.payload
+        and @meter.now == current.ends
         and @wire is none
     }
   }
 
   if @wire is some(current) {
     if current.ends <= until { return @finish(current) }
-  } else if @now < until and @most_urgent() is some(winner) {
+  } else if @meter.now < until and @most_urgent() is some(winner) {
     return @start(winner)
   }
 
-  @now = until
+  carrying = @wire?.message
+  @meter.edit_value(meter => meter.advance(until, carrying))
   none
 }
 
@@ -146,15 +163,20 @@ fn Bus.start(edit self, message: MessageId) -> Event {
   require @wire is none
 
   payload = @outboxes[message].start_sending()
-  @wire = Transmission { message, ends: @now + @timing.wire_time(payload.size) }
-  Event { at: @now, message, kind: :started, payload }
+  @meter.edit_value(meter => meter.count_start(message))
+  @wire = Transmission { message, ends: @meter.now + @timing.wire_time(payload.size) }
+  Event { at: @meter.now, message, kind: :started, payload }
 }
 
 fn Bus.finish(edit self, current: Transmission) -> Event {
   require @wire == current
 
-  @now = current.ends
+  @meter.edit_value(meter => {
+    meter.advance(current.ends, current.message)
+    meter.count_finish(current.message)
+  })
+
   @wire = none
-  payload = @outboxes[current.message].finish_sending()
-  Event { at: @now, message: current.message, kind: :delivered, payload }
+  (payload, delay) = @outboxes[current.message].finish_sending(@meter)
+  Event { at: @meter.now, message: current.message, kind: :delivered(delay), payload }
 }

@@ -1,3 +1,5 @@
+import ./delays { Losses, Miss }
+import ./meter { Share, Traffic }
 import ./samples { block, brake, speed }
 
 fn Bus.verdict(edit self, message: MessageId, bytes: Size = 0) -> Verdict {
@@ -10,7 +12,7 @@ fn Bus.verdict(edit self, message: MessageId, bytes: Size = 0) -> Verdict {
 fn Bus.deliveries(edit self, until: Int) -> List<(Int, Int)> {
   var found = List<(Int, Int)>()
   while @step(until) is some(event) {
-    if event.kind is :delivered { found.push((event.message, event.at)) }
+    if event.kind is :delivered(_) { found.push((event.message, event.at)) }
   }
 
   found
@@ -20,7 +22,7 @@ test "the most urgent goes first, whatever the order of the offers" {
   var bus = Bus(samples.car())
   for message in each([block, speed, brake], [brake, block, speed]) { _ = bus.verdict(message, 1) }
   expect bus.deliveries(5000) == [(brake, 500), (speed, 1000), (block, 1500)]
-  expect bus.now == 5000
+  expect bus.meter.now == 5000
 }
 
 test "an urgent message waits for a transmission that has begun" {
@@ -50,5 +52,58 @@ test "a controller's messages share its mailboxes, and keep them until they're d
 
 test "a bus with no messages just lets time pass" {
   var bus = Bus(samples.network_of([]))
-  expect bus.deliveries(10).is_empty() and bus.now == 10
+  expect bus.deliveries(10).is_empty() and bus.meter.now == 10
+}
+
+fn Bus.next_delay(edit self, message: MessageId) -> Delay {
+  loop {
+    event = @step(1_000_000) else panic("the message wasn't delivered")
+    if event.message == message and event.kind is :delivered(delay) { return delay }
+  }
+}
+
+test "a delivery right at the deadline is on time, and one a microsecond later isn't" {
+  var bus = Bus(samples.car())
+  offered_at = each(200, 199)
+  _ = bus.verdict(block, 4)
+  _ = bus.deliveries(offered_at)
+  _ = bus.verdict(brake)
+  delay = bus.next_delay(brake)
+  expect delay.length == 1200 - offered_at and (delay.miss is none) == (offered_at == 200)
+}
+
+test "overwriting a starved message doesn't hide its delay" {
+  var bus = Bus(samples.car())
+  for tick in 1..=5 {
+    _ = bus.verdict(brake, 6)
+    _ = bus.verdict(speed)
+    _ = bus.deliveries(tick * 1000)
+  }
+
+  _ = bus.verdict(speed)
+  delay = bus.next_delay(speed)
+  expect delay.since == 0 and delay.length == 5400
+  shares: List<Share> = [Share { time: 5000, frames: 5 }, Share { time: 400, frames: 1 }, Share {}]
+  expect delay.miss
+    == Miss { losses: Losses { overwritten: 5 }, traffic: Traffic { idle: 0, shares } }
+}
+
+test "a refused offer is late unless it's retried in time" {
+  var bus = Bus(samples.car())
+  for message in [block, block, speed] { _ = bus.verdict(message) }
+  _ = bus.deliveries(400)
+
+  var retried = copy bus
+  _ = retried.verdict(speed)
+  expect retried.next_delay(speed)
+    == Delay { since: 0, length: 800, is_delivered: true, miss: none }
+
+  _ = bus.deliveries(1000)
+  miss = Miss {
+    losses: Losses { refused: 1, holders: [Holder { message: block, mailboxes: 2 }] },
+    traffic: Traffic { idle: 200, shares: [Share {}, Share {}, Share { time: 800, frames: 2 }] },
+  }
+
+  expect bus.outboxes[speed].open_delays(bus.meter)
+    == [Delay { since: 0, length: 1000, is_delivered: false, miss }]
 }

@@ -1,4 +1,6 @@
 // The offers of one message, from when they're made until they're delivered or lost.
+import ./delays { Delay, Holder, Wait }
+import ./meter { Meter }
 import ./network { Message }
 
 pub type Payload = List<u8>
@@ -6,12 +8,17 @@ pub type Payload = List<u8>
 // `overwrote` means that the offer took the mailbox of an earlier one, which is lost.
 pub type Verdict = accepted | overwrote | refused
 
+// Whether the sender has a mailbox to spare.
+pub type Room = free | full(List<Holder>)
+
+pub data Pending { payload: Payload, wait: Wait }
 pub data Counts { offered: Int = 0, delivered: Int = 0, overwritten: Int = 0, refused: Int = 0 }
 
 pub type Outbox {
   pub readonly message: Message,
-  pub readonly queue: Deque<Payload> = Deque(),  // The oldest is first.
-  pub readonly on_wire: Payload? = none,
+  pub readonly queue: Deque<Pending> = Deque(),  // The oldest is first.
+  pub readonly on_wire: Pending? = none,
+  refused_wait: Wait? = none,  // The next offer that's accepted takes this over.
   pub readonly counts: Counts = Counts {},
 }
   // Every offer is counted exactly once.
@@ -32,36 +39,60 @@ pub fn Outbox.waiting(self) -> Int {
   @queue.size + (if @on_wire is none { 0 } else { 1 })
 }
 
-pub fn Outbox.offer(edit self, take payload: Payload, has_free_mailbox: Bool) -> Verdict {
+// When the oldest wait began, among those that haven't reached the wire.
+pub spec fn Outbox.waiting_since(self) -> Int? {
+  if @queue.size > 0 { @queue[0].wait.start.now } else { @refused_wait?.start.now }
+}
+
+pub fn Outbox.offer(edit self, take payload: Payload, room: Room, meter: Frozen<Meter>) -> Verdict {
   claim @counts.offered == old @counts.offered + 1
+  claim @counts.overwritten == old @counts.overwritten + (if result is :overwrote { 1 } else { 0 })
+  claim @counts.refused == old @counts.refused + (if result is :refused { 1 } else { 0 })
+
+  // Whatever becomes of an offer, a clock is running for it, and none is restarted.
+  claim @waiting_since() == ((old self).waiting_since() else meter.now)
 
   @counts.offered += 1
   if not @message.is_queued and edit @queue.last() is some(stale) {
-    stale = payload
+    stale.payload = payload
+    stale.wait.losses.overwritten += 1
     @counts.overwritten += 1
     return :overwrote
   }
 
-  if not has_free_mailbox {
+  var wait = @refused_wait.take() else Wait { start: meter }
+  if room is :full(holders) {
+    if wait.losses.refused == 0 { wait.losses.holders = holders }
+    wait.losses.refused += 1
+    @refused_wait = wait
     @counts.refused += 1
     return :refused
   }
 
-  @queue.push_back(payload)
+  @queue.push_back(Pending { payload, wait })
   :accepted
 }
 
 // Puts the oldest offer on the wire, and returns what it carries.
 pub fn Outbox.start_sending(edit self) -> Payload {
-  require @on_wire is none, @queue.size > 0
+  require @on_wire is none
 
-  payload = @queue.pop_front() else panic("the queue isn't empty")
-  @on_wire = payload
-  payload
+  oldest = @queue.pop_front() else panic("only a message that's waiting can win the wire")
+  @on_wire = oldest
+  oldest.payload
 }
 
-pub fn Outbox.finish_sending(edit self) -> Payload {
-  payload = @on_wire.take() else panic("only a transmission that started can finish")
+pub fn Outbox.finish_sending(edit self, meter: Meter) -> (Payload, Delay) {
+  sent = @on_wire.take() else panic("only a transmission that started can finish")
   @counts.delivered += 1
-  payload
+  (sent.payload, sent.wait.measure(meter, @message.deadline, is_delivered: true))
+}
+
+// The delays so far of the waits that haven't ended, oldest first.
+pub fn Outbox.open_delays(self, meter: Meter) -> List<Delay> {
+  var waits = List<Wait>()
+  if @on_wire is some(pending) { waits.push(pending.wait) }
+  for pending in @queue { waits.push(pending.wait) }
+  if @refused_wait is some(wait) { waits.push(wait) }
+  waits.map(wait => wait.measure(meter, @message.deadline, is_delivered: false))
 }

@@ -1,26 +1,32 @@
 import ./samples
 
+fn Outbox.put(edit self, payload: Payload, has_room: Bool) -> Verdict {
+  @offer(payload, if has_room { :free } else { :full([]) }, Frozen.of(Meter(1)))
+}
+
+fn Outbox.finish(edit self) -> Payload { @finish_sending(Meter(1)).0 }
+
 test "a new offer overwrites the one that's waiting, even if there's a free mailbox" {
   var outbox = Outbox(samples.message("speed", 1, 0))
-  expect outbox.offer([1], true) == :accepted
-  expect outbox.offer([2], each(true, false)) == :overwrote
-  expect outbox.start_sending() == [2] and outbox.finish_sending() == [2]
+  expect outbox.put([1], true) == :accepted
+  expect outbox.put([2], each(true, false)) == :overwrote
+  expect outbox.start_sending() == [2] and outbox.finish() == [2]
   expect outbox.counts == Counts { offered: 2, delivered: 1, overwritten: 1 }
 }
 
 test "an offer on the wire is never overwritten" {
   var outbox = Outbox(samples.message("speed", 1, 0))
-  _ = outbox.offer([1], true)
+  _ = outbox.put([1], true)
   _ = outbox.start_sending()
-  expect outbox.offer([2], false) == :refused and outbox.offer([3], true) == :accepted
-  expect outbox.waiting() == 2 and outbox.finish_sending() == [1]
+  expect outbox.put([2], false) == :refused and outbox.put([3], true) == :accepted
+  expect outbox.waiting() == 2 and outbox.finish() == [1]
   expect outbox.counts == Counts { offered: 3, delivered: 1, refused: 1 }
 }
 
 test "queued offers all go, oldest first" {
   var outbox = Outbox(Message { ..samples.message("block", 1, 0), is_queued: true })
-  expect outbox.offer([1], true) == :accepted and outbox.offer([2, 2], true) == :accepted
-  expect outbox.offer([3], false) == :refused
-  expect outbox.start_sending() == [1] and outbox.finish_sending() == [1]
-  expect outbox.start_sending() == [2, 2] and outbox.finish_sending() == [2, 2]
+  expect outbox.put([1], true) == :accepted and outbox.put([2, 2], true) == :accepted
+  expect outbox.put([3], false) == :refused
+  expect outbox.start_sending() == [1] and outbox.finish() == [1]
+  expect outbox.start_sending() == [2, 2] and outbox.finish() == [2, 2]
 }
