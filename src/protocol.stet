@@ -1,0 +1,75 @@
+// The lines that pass between the bus and a controller. README.md describes them.
+import codec
+import ./bus { Event, Offer }
+import ./network { ControllerId, MessageId, Network }
+
+// A line that a controller writes.
+pub type Line = offer(Offer) | done
+
+pub table Mistake | text: Str {
+  unknown_line    | "a line has to be `offer NAME [HEX]` or `done TIME`"
+  wrong_time      | "that isn't the time of this tick"
+  not_its_own     | "it isn't the sender of any message of that name"
+  bad_payload     | "a payload has to be pairs of hex digits"
+  long_payload    | "that payload is over the message's max_bytes"
+}
+
+// What one controller may offer.
+pub type Vocabulary { messages: Map<Text, Allowed>, pub readonly max_line_bytes: Size }
+
+data Allowed { id: MessageId, max_bytes: Size }
+
+// Room on a line for its verb, its time and any extra spaces.
+const line_slack = 1024
+
+pub fn Vocabulary.new(network: Network, controller: ControllerId) -> Vocabulary {
+  var messages = Map<Text, Allowed>(), longest = 0
+  for id, message in network.messages {
+    if message.sender != controller { continue }
+    messages[message.name] = Allowed { id, max_bytes: message.max_bytes }
+    longest = max(longest, message.name.size + 2 * message.max_bytes)
+  }
+
+  // No line could be longer than the longest list.
+  Vocabulary { messages, max_line_bytes: min(longest + line_slack, Size.max_items()) }
+}
+
+// Reads one line of a controller's answer to the tick at `now`.
+pub fn Vocabulary.parse(self, line: [u8], now: Int) -> Line {
+  text = line.utf8() else fail Mistake.unknown_line
+  match text.words().list() {
+    ["offer", name] => :offer(@offer(name, ""))
+    ["offer", name, hex] => :offer(@offer(name, hex))
+    ["done", time] => if time.to_int() == now { :done } else { fail Mistake.wrong_time }
+    else => fail Mistake.unknown_line
+  }
+}
+
+fn Vocabulary.offer(self, name: Str, hex: Str) -> Offer {
+  allowed = @messages.get(name) else fail Mistake.not_its_own
+  payload = codec.from_hex(hex) else fail Mistake.bad_payload
+  if payload.size > allowed.max_bytes { fail Mistake.long_payload }
+  Offer { message: allowed.id, payload }
+}
+
+pub fn tick_line(now: Int) -> Text { "tick {now}\n" }
+pub fn stop_line(now: Int) -> Text { "stop {now}\n" }
+
+// Calls `tell` with a line for each controller that has to hear of this event.
+pub fn announce(network: Network, event: Event, tell: fn(ControllerId, Str)) {
+  message = network.messages[event.message]
+  match event.kind {
+    :offered(verdict) => tell(message.sender, event_line(verdict.name, message.name, event))
+    :started => {}
+    :delivered(_) => {
+      tell(message.sender, event_line("sent", message.name, event))
+      received = event_line("received", message.name, event)
+      for subscriber in message.subscribers { tell(subscriber, received) }
+    }
+  }
+}
+
+fn event_line(verb: Str, name: Str, event: Event) -> Text {
+  if event.payload.is_empty() { return "{verb} {event.at} {name}\n" }
+  "{verb} {event.at} {name} {codec.hex(event.payload)}\n"
+}
