@@ -1,0 +1,150 @@
+// One controller's process, and the pipes to it.
+import exec
+import net
+import streams
+import tasks
+import ./bus { Offer }
+import ./network { ControllerId, Network }
+import ./protocol { Mistake, Vocabulary }
+
+// What's tolerated at each tick before a controller counts as stuck. Going over a limit ends the
+// run. It never skips the controller, since the computer's load would then decide who wins.
+pub data Patience { timeout: Duration, max_offers: Int }
+
+pub type Fault =
+  | cannot_start(Text)
+  | bad_line(Text, Mistake)
+  | long_line
+  | too_many_offers
+  | no_answer
+  | hung_up
+  | wrote_after_stop
+  | exited(Int)
+  | killed(Int)
+
+pub fn Fault.describe(self) -> Text {
+  match self {
+    :cannot_start(reason) => "couldn't start: {reason}"
+    :bad_line(line, mistake) => "wrote \"{line}\", but {mistake.text}"
+    :long_line => "wrote a line that's too long to be an offer"
+    :too_many_offers => "made too many offers in one tick (see --max-offers)"
+    :no_answer => "didn't respond in time (see --timeout)"
+    :hung_up => "closed its output but didn't exit"
+    :wrote_after_stop => "wrote more after its last `done`"
+    :exited(code) => "exited with code {code}"
+    :killed(signal) => "was killed by signal {signal}"
+  }
+}
+
+// How long a controller has to clean up, between SIGTERM and SIGKILL.
+pub const grace = 1s
+
+pub type Child {
+  process: exec.Child,
+  input: net.ConnId,
+  output: net.ConnId,
+  lines: streams.LineReader,
+  vocabulary: Vocabulary,
+  patience: Patience,
+  news: Text = "",  // The lines to send with the next tick.
+}
+
+pub fn Child.start(network: Network, id: ControllerId, folder: Path, patience: Patience) -> Child {
+  options = exec.Start {
+    input: :pipe,
+    output: :pipe,
+    error: :inherit,
+    folder,
+    group: :tree(0s),  // Whatever the controller starts ends with it.
+  }
+
+  command = network.controllers[id].command
+  process = match exec.start(exec.any_program(command[0], command[1..]), options) {
+    :started(started) => started
+    :not_runnable => fail Fault.cannot_start("{command[0]}: not a program")
+    :failed(cause) => fail Fault.cannot_start("{command[0]}: {cause}")
+  }
+
+  input = Exec.stream(process, :input) else panic("the input is a pipe")
+  output = Exec.stream(process, :output) else panic("the output is a pipe")
+  vocabulary = Vocabulary(network, id)
+  lines = streams.LineReader.new_fail_fast(vocabulary.max_line_bytes)
+  Child { process, input, output, lines, vocabulary, patience }
+}
+
+pub fn Child.tell(edit self, line: Str) { @news.add(line) }
+
+// Sends the news and the tick, and returns the controller's offers in the order it made them.
+pub fn Child.tick(edit self, now: Int) -> List<Offer> {
+  prompt = replace(edit @news, "") + protocol.tick_line(now)
+  input = @input
+
+  // Writing first could deadlock with a controller that offers as it reads, once both pipes fill.
+  tasks.limit_waits(@patience.timeout, () => {
+    tasks.all(() => @read_offers(now), () => send(input, prompt)).0
+  })
+}
+
+// Sends the last news and closes the input, and fails unless the controller then exits cleanly.
+pub fn Child.finish(edit self, now: Int) {
+  prompt = replace(edit @news, "") + protocol.stop_line(now)
+  input = @input
+  tasks.limit_waits(@patience.timeout, () => {
+    _ = tasks.all(
+      () => if @next_line() { fail Fault.wrote_after_stop },
+      () => {
+        send(input, prompt)
+        Net.close(input)
+      },
+    )
+
+    ending = @ending()
+    if ending is not :exited(0) { fail ending }
+  })
+}
+
+pub fn Child.terminate(self) { _ = exec.stop(@process, :term, grace) }
+
+// A closed pipe isn't a fault, since it's a race whether a write comes before or after the
+// controller's exit. What it wrote, and how it exited, decide that.
+fn send(input: net.ConnId, text: Str) {
+  input.add(text) catch e {
+    if e.cause is not :gone { fail Fault.no_answer }
+  }
+}
+
+fn Child.read_offers(edit self, now: Int) -> List<Offer> {
+  var offers = List<Offer>()
+  while @next_line() {
+    line = @vocabulary.parse(@lines.line(), now) catch mistake {
+      fail Fault.bad_line(@lines.line().utf8_lossy(), mistake)
+    }
+
+    :offer(offer) = line else return offers
+    if offers.size == @patience.max_offers { fail Fault.too_many_offers }
+    offers.push(offer)
+  }
+
+  fail @ending()
+}
+
+// Returns false at the end of the controller's output.
+fn Child.next_line(edit self) -> Bool {
+  @output.next_line(edit @lines, allow_unfinished_line: true) catch e {
+    match e.cause {
+      :gone => false
+      :long_line(..) => fail Fault.long_line
+      else => fail Fault.no_answer
+    }
+  }
+}
+
+// Waits for a controller whose output has ended.
+fn Child.ending(self) -> Fault {
+  match exec.wait_for_end(@process) {
+    :exited(code) => :exited(code)
+    :killed(signal) => :killed(signal)
+    :timed_out => :hung_up
+    :gone => panic("nothing is asked of a controller after its end")
+  }
+}

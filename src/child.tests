@@ -1,0 +1,62 @@
+import exec { FakeExec, FakeStreams, Script, ScriptStep, Scripts }
+import ./samples { block, speed }
+
+with Exec, Scripts = FakeExec.new(), Net = FakeStreams.new()
+
+// Starts `rear`, which takes these steps once it has read its first tick.
+fn rear(steps: List<ScriptStep>, code: Int = 0) -> Child {
+  Exec.register("rear", Script { code, steps: [ScriptStep.read_until("tick 0\n")] + steps })
+  Child.start(samples.car(), 1, ".", Patience { timeout: 10s, max_offers: 2 })
+}
+
+test "a controller gets its news with each tick, and may answer in pieces" {
+  var child = rear([
+    :stdout("offer block 01\noffer sp"),
+    :sleep(9s),
+    :stdout("eed\r\ndone 0\n"),
+    :read_to_end,
+  ])
+  child.tell("first\n")
+  expect child.tick(0)
+    == [Offer { message: block, payload: [1] }, Offer { message: speed, payload: [] }]
+  child.tell("last\n")
+  child.finish(1000)
+  expect Exec.stdin_of(0) == "first\ntick 0\nlast\nstop 1000\n"
+}
+
+fn fault_at_tick(steps: List<ScriptStep>, code: Int = 0) -> Fault? {
+  var child = rear(steps, code)
+  _ = child.tick(0) catch fault { return fault }
+  none
+}
+
+test "a controller that doesn't answer properly is at fault" {
+  expect fault_at_tick([:sleep(11s), :stdout("done 0\n")]) == :no_answer
+  expect fault_at_tick([:stdout("offer speed\n")]) == :exited(0)
+  expect fault_at_tick([], code: 7) == :exited(7)
+  expect fault_at_tick([:stdout("offer brake\n")]) == :bad_line("offer brake", :not_its_own)
+  expect fault_at_tick([:stdout("x".repeat(2000)), :read_to_end]) == :long_line
+  expect fault_at_tick([:stdout("offer speed\n".repeat(3)), :read_to_end]) == :too_many_offers
+}
+
+fn fault_at_finish(steps: List<ScriptStep>, code: Int = 0) -> Fault? {
+  var child = rear([ScriptStep.stdout("done 0\n")] + steps, code)
+  _ = child.tick(0)
+  child.finish(1000) catch fault { return fault }
+  none
+}
+
+test "a controller has to end quietly, promptly and with 0" {
+  expect fault_at_finish([]) is none
+  expect fault_at_finish([:stdout("offer speed\n"), :read_to_end]) == :wrote_after_stop
+  expect fault_at_finish([:read_to_end], code: 1) == :exited(1)
+  expect fault_at_finish([:read_to_end, :sleep(1h)]) == :no_answer
+}
+
+test "a program that can't be run is named" {
+  Exec.register("front", Script { runnable: false })
+  expect Child.start(samples.car(), 0, ".", Patience {
+    timeout: 1s,
+    max_offers: 1,
+  }) fails :cannot_start("front: not a program")
+}
