@@ -1,29 +1,81 @@
-// pretendbus BUS_FILE
+// pretendbus BUS_FILE --for DURATION
 import cli
 import io
 import system
-import ./network
+import ./child { Patience }
+import ./network { Network, max_time, parse }
+import ./report
+import ./simulation { ControllerFailed, Simulation }
 
 // Runs control programs as though they shared one slow priority wire.
-data Options { bus_file: cli.File }
+data Options {
+  bus_file: cli.File,
+  length: RunLength,                 // how much simulated time to run
+  trace: Bool,                       // print every offer and transmission
+  timeout: Timeout = 10s,            // the real time that a controller may take over one tick
+  max_offers: OfferLimit = 100_000,  // the most offers that a controller may make in one tick
+}
 
-Options is cli.Cli { bus_file as "BUS_FILE" }
+Options is cli.Cli {
+  bus_file as "BUS_FILE"
+  length as "--for DURATION"
+  timeout as "--timeout DURATION"
+}
 
-table Exit  | code: u8 {
-  on_time   | 0
-  bad_setup | 2
+type RunLength = Duration where 1 <= it.micros() <= max_time, "must be from 1us to about 31 years"
+type Timeout = Duration where it > 0s, "must be more than 0"
+type OfferLimit = Int where it >= 1
+
+table Exit   | code: u8 {
+  on_time    | 0
+  bad_setup  | 2
+  incomplete | 3
 }
 
 fn complain(exit: Exit, message: Str) -> u8 {
   io.report(exit.code, "pretendbus: {system.unquoted_line(message)}")
 }
 
-fn main() -> u8 {
-  options = cli.read<Options>("pretendbus") catch e { return cli.report(e) }
-  text = io.read(options.bus_file.path()) catch e { return complain(:bad_setup, "{e.unquoted()}") }
-  _ = network.parse(text) catch e {
-    return complain(:bad_setup, "{options.bus_file.text()}: {e.reason}")
+fn play(edit simulation: Simulation, network: Network, options: Options) {
+  end = options.length.micros()
+  while simulation.bus.meter.now < end {
+    var text = ""
+    for event in simulation.tick(end) {
+      if options.trace { text.add(report.trace_line(network, event)) }
+    }
+
+    // This is written between ticks, so that a slow reader can't use up a controller's time.
+    if not text.is_empty() { io.write_stdout(text) }
+  }
+
+  simulation.finish()
+}
+
+fn run(network: Network, folder: Path, options: Options) -> u8 {
+  patience = Patience { timeout: options.timeout, max_offers: options.max_offers }
+  var simulation = Simulation.start(network, folder, patience) catch e {
+    return complain(:bad_setup, e.describe())
+  }
+
+  play(edit simulation, network, options) catch e {
+    simulation.terminate()
+    reason: Text = match e {
+      ControllerFailed(failure) => failure.describe()
+      io.Error(cause) => "output was lost: {cause}"
+    }
+
+    return complain(:incomplete, "stopped at {report.ms(simulation.bus.meter.now)}: {reason}")
   }
 
   Exit.on_time.code
+}
+
+fn main() -> u8 {
+  options = cli.read<Options>("pretendbus") catch e { return cli.report(e) }
+  text = io.read(options.bus_file.path()) catch e { return complain(:bad_setup, "{e.unquoted()}") }
+  network = parse(text) catch e {
+    return complain(:bad_setup, "{options.bus_file.text()}: {e.reason}")
+  }
+
+  run(network, "{options.bus_file.setting().parent_folder()}", options)
 }

@@ -1,11 +1,98 @@
-// These tests run the real main on a simulated machine.
-import server/scenarios { CommandResult, run_command }
+// These tests run the real main on a simulated machine, with scripted controllers.
+import exec { Script, ScriptStep }
+import server/scenarios { CommandResult, run_command, write_file }
 
-test "a missing or invalid bus file exits with 2" with scenarios {
-  scenarios.run(main, autostart: false, files: [("bad.json", "[]")], () => {
-    expect run_command("x")
+with scenarios
+
+const bus_file = `
+  {
+    "timing": {"tick_us": 1000, "frame_us": 400, "byte_us": 100},
+    "controllers": [
+      {"name": "rear", "command": ["rear", "-v"], "mailboxes": 1},
+      {"name": "front", "command": ["front"], "mailboxes": 2}
+    ],
+    "messages": [
+      {"name": "brake", "priority": 1, "sender": "front", "max_bytes": 8, "deadline_us": 1200,
+       "subscribers": ["rear"]},
+      {"name": "speed", "priority": 2, "sender": "rear", "max_bytes": 8, "deadline_us": 1000},
+      {"name": "block", "priority": 3, "sender": "rear", "max_bytes": 8, "deadline_us": 2000}
+    ]
+  }
+  `
+
+fn with_tool(scene: fn()) {
+  scenarios.run(main, autostart: false, files: [("bus.json", bus_file)], scene)
+}
+
+// Scripts a controller that writes each of these at a tick, after thinking for `pause`.
+fn script(name: Str, ticks: [Str], pause: Duration = 0s) {
+  var steps = List<ScriptStep>()
+  for tick, lines in ticks {
+    steps.push(:read_until("tick {tick * 1000}\n"))
+    steps.push(:sleep(pause))
+    steps.push(:stdout("{lines}done {tick * 1000}\n"))
+  }
+
+  Exec.register_once(name, Script { steps: steps + [ScriptStep.read_to_end] })
+}
+
+test "the urgent message wins, however long each controller takes to answer" (front: u8, rear: u8) {
+  with_tool(() => {
+    script("front", ["offer brake 01\n", ""], Int(front) * 10ms)
+    script("rear", ["offer speed\n", ""], Int(rear) * 10ms)
+    result = run_command("bus.json --for 1500us --trace")
+    expect result.exit_code == 0 and result.stderr == ""
+    trace_lines = """
+          0.000 ms  accepted   speed
+          0.000 ms  accepted   brake 01
+          0.000 ms  started    brake 01
+          0.500 ms  delivered  brake 01
+          0.500 ms  started    speed
+          0.900 ms  delivered  speed
+
+      """
+    expect result.stdout.starts_with(trace_lines)
+    expect Exec.calls == [["rear", "-v"], ["front"]]
+    expect Exec.stdin_of(0)
+      == "tick 0\naccepted 0 speed\nreceived 500 brake 01\nsent 900 speed\ntick 1000\nstop 1500\n"
+  })
+}
+
+test "a slow controller stops the run, and isn't skipped" {
+  with_tool(() => {
+    script("front", ["offer brake\n"], 3s)
+    script("rear", ["offer speed\n"])
+    result = run_command("bus.json --for 1ms --trace --timeout 2s")
+    expect result.exit_code == 3 and not result.stdout.contains("started")
+    expect result.stderr
+      == "pretendbus: stopped at 0.000 ms: front didn't respond in time (see --timeout)\n"
+    expect Exec.signals.has(:term)
+  })
+}
+
+test "of two faults in a tick, the one that's reported doesn't depend on timing" {
+  with_tool(() => {
+    script("front", ["hello\n"], each(1s, 3s))
+    script("rear", ["offer speed\noffer speed\n"], 2s)
+    expect run_command("bus.json --for 1ms --max-offers 1").stderr
+      .contains("rear made too many offers")
+  })
+}
+
+test "a bad option, bus file or program exits with 2" {
+  with_tool(() => {
+    expect run_command("x --for 1s")
       == CommandResult { exit_code: 2, stderr: "pretendbus: x: no such file or folder\n" }
-    bad = run_command("bad.json")
+    expect run_command("bus.json --for 0s").exit_code == 2
+
+    write_file("bad.json", "[]")
+    bad = run_command("bad.json --for 1s")
     expect bad.exit_code == 2 and bad.stderr.starts_with("pretendbus: bad.json: ")
+
+    Exec.only_scripts = true
+    expect run_command("bus.json --for 1s") == CommandResult {
+      exit_code: 2,
+      stderr: "pretendbus: rear couldn't start: rear: no such file or folder\n",
+    }
   })
 }
