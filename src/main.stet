@@ -3,6 +3,7 @@ import cli
 import io
 import system
 import ./child { Patience }
+import ./findings { Detail, Findings }
 import ./network { Network, max_time, parse }
 import ./report
 import ./simulation { ControllerFailed, Simulation }
@@ -28,6 +29,7 @@ type OfferLimit = Int where it >= 1
 
 table Exit   | code: u8 {
   on_time    | 0
+  missed     | 1
   bad_setup  | 2
   incomplete | 3
 }
@@ -36,13 +38,9 @@ fn complain(exit: Exit, message: Str) -> u8 {
   io.report(exit.code, "pretendbus: {system.unquoted_line(message)}")
 }
 
-fn play(edit simulation: Simulation, network: Network, options: Options) {
-  end = options.length.micros()
+fn play(edit simulation: Simulation, edit findings: Findings, end: Int) {
   while simulation.bus.meter.now < end {
-    var text = ""
-    for event in simulation.tick(end) {
-      if options.trace { text.add(report.trace_line(network, event)) }
-    }
+    text = findings.observe(simulation.tick(end))
 
     // This is written between ticks, so that a slow reader can't use up a controller's time.
     if not text.is_empty() { io.write_stdout(text) }
@@ -57,17 +55,27 @@ fn run(network: Network, folder: Path, options: Options) -> u8 {
     return complain(:bad_setup, e.describe())
   }
 
-  play(edit simulation, network, options) catch e {
-    simulation.terminate()
-    reason: Text = match e {
+  var findings = Findings(network, Detail { shows_events: options.trace })
+  var trouble: Text? = none
+  play(edit simulation, edit findings, options.length.micros()) catch e {
+    trouble = match e {
       ControllerFailed(failure) => failure.describe()
       io.Error(cause) => "output was lost: {cause}"
     }
 
+    simulation.terminate()
+  }
+
+  // A run that stopped early is still reported, as far as it got.
+  io.write_stdout(findings.conclude(simulation.bus)) catch e {
+    trouble = trouble else "output was lost: {e}"
+  }
+
+  if trouble is some(reason) {
     return complain(:incomplete, "stopped at {report.ms(simulation.bus.meter.now)}: {reason}")
   }
 
-  Exit.on_time.code
+  if findings.missed() > 0 { Exit.missed.code } else { Exit.on_time.code }
 }
 
 fn main() -> u8 {

@@ -96,3 +96,22 @@ test "a bad option, bus file or program exits with 2" {
     }
   })
 }
+
+test "a missed deadline is explained, and exits with 1" {
+  with_tool(() => {
+    script("front", ["", "offer brake 0102030405060708\n", ""])
+    script("rear", ["offer block 0102030405060708\n", "offer speed\n", ""])
+    stdout = """
+      MISSED brake: offered at 1.000 ms, delivered after 1.400 ms, deadline 1.200 ms
+          1.200 ms  sending brake itself (1 frame)
+          0.200 ms  blocked by block (1 frame)
+      MISSED speed: offered at 1.000 ms, still undelivered after 2.000 ms, deadline 1.000 ms
+          1.200 ms  outranked by brake (1 frame)
+          0.600 ms  idle wire, with no retry after a refusal
+          0.200 ms  blocked by block (1 frame)
+          refused 1 time, first when rear's mailboxes held 1 block
+
+      """
+    expect run_command("bus.json --for 3ms") == CommandResult { exit_code: 1, stdout }
+  })
+}

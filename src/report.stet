@@ -1,7 +1,9 @@
 // What the engineer reads while the run goes on.
 import codec
 import ./bus { Event }
-import ./network { Network }
+import ./delays { Delay, Miss }
+import ./meter { Traffic }
+import ./network { Message, MessageId, Network }
 
 // Shows simulated time exactly, in milliseconds.
 pub fn ms(micros: Int) -> Text { "{micros / 1000}.{(micros % 1000).zero_pad(3)} ms" }
@@ -17,4 +19,56 @@ pub fn trace_line(network: Network, event: Event) -> Text {
 
   payload: Text = if event.payload.is_empty() { "" } else { " {codec.hex(event.payload)}" }
   "{ms(event.at).pad_start(12)}  {verb.pad_end(9)}  {network.messages[event.message].name}{payload}\n"
+}
+
+// Says how late a message was, and what the wire was doing meanwhile.
+pub fn explain_miss(network: Network, id: MessageId, delay: Delay, miss: Miss) -> Text {
+  message = network.messages[id]
+  outcome: Str = if delay.is_delivered { "delivered" } else { "still undelivered" }
+  var text = "MISSED {message.name}: offered at {ms(delay.since)}, "
+  text.add("{outcome} after {ms(delay.length)}, deadline {ms(message.deadline)}\n")
+
+  for (time, cause) in causes(network, message, miss.traffic) {
+    text.add("{ms(time).pad_start(12)}  {cause}\n")
+  }
+
+  losses = miss.losses
+  if losses.overwritten > 0 {
+    text.add("    overwritten {losses.overwritten.with_noun("time")}\n")
+  }
+
+  if losses.refused > 0 {
+    holders =
+      losses.holders.map(holder => "{holder.mailboxes} {network.messages[holder.message].name}")
+    sender = network.controllers[message.sender].name
+    text.add("    refused {losses.refused.with_noun("time")}, ")
+    text.add("first when {sender}'s mailboxes held {holders.join(", ")}\n")
+  }
+
+  text
+}
+
+// The parts of a delay, longest first.
+fn causes(network: Network, late: Message, traffic: Traffic) -> List<(Int, Text)> {
+  var parts = List<(Int, Text)>()
+  for id, share in traffic.shares {
+    if share.time == 0 { continue }
+    parts.push(
+      (share.time, "{role(network.messages[id], late)} ({share.frames.with_noun("frame")})")
+    )
+  }
+
+  // The wire is never idle while a message is in a mailbox.
+  if traffic.idle > 0 {
+    parts.push((traffic.idle, "idle wire, with no retry after a refusal"))
+  }
+
+  parts.sort_by(((time, _)) => -time)
+  parts
+}
+
+fn role(carried: Message, late: Message) -> Text {
+  if carried.priority < late.priority { return "outranked by {carried.name}" }
+  if carried.priority > late.priority { return "blocked by {carried.name}" }
+  "sending {carried.name} itself"
 }

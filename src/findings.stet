@@ -1,0 +1,46 @@
+// Gathers each message's delays over a run.
+import ./bus { Bus, Event }
+import ./delays { Delay }
+import ./network { MessageId, Network }
+import ./report
+
+// How much is printed as the run goes on.
+pub data Detail { shows_misses: Bool = true, shows_events: Bool = false }
+
+data Record { missed: Int = 0 }
+
+pub type Findings { network: Network, detail: Detail, records: List<Record> }
+
+pub fn Findings.new(network: Network, detail: Detail) -> Findings {
+  Findings { network, detail, records: List.filled(network.messages.size, Record {}) }
+}
+
+// Takes in these events, and returns what to print about them.
+pub fn Findings.observe(edit self, events: [Event]) -> Text {
+  var text = ""
+  for event in events {
+    if @detail.shows_events { text.add(report.trace_line(@network, event)) }
+    if event.kind is :delivered(delay) { text.add(@add(event.message, delay)) }
+  }
+
+  text
+}
+
+// Takes in the waits that are open at the end of the run, and returns what to print about them. A
+// message that never got the wire would otherwise have no delay at all.
+pub fn Findings.conclude(edit self, bus: Bus) -> Text {
+  var text = ""
+  for id, outbox in bus.outboxes {
+    for delay in outbox.open_delays(bus.meter) { text.add(@add(id, delay)) }
+  }
+
+  text
+}
+
+pub fn Findings.missed(self) -> Int { @records.sum(record => record.missed) }
+
+fn Findings.add(edit self, id: MessageId, delay: Delay) -> Text {
+  miss = delay.miss else return ""
+  @records[id].missed += 1
+  if @detail.shows_misses { report.explain_miss(@network, id, delay, miss) } else { "" }
+}
