@@ -12,6 +12,7 @@ import ./simulation { ControllerFailed, Simulation }
 data Options {
   bus_file: cli.File,
   length: RunLength,                 // how much simulated time to run
+  quiet: Bool,                       // don't explain each missed deadline
   trace: Bool,                       // print every offer and transmission
   timeout: Timeout = 10s,            // the real time that a controller may take over one tick
   max_offers: OfferLimit = 100_000,  // the most offers that a controller may make in one tick
@@ -55,7 +56,8 @@ fn run(network: Network, folder: Path, options: Options) -> u8 {
     return complain(:bad_setup, e.describe())
   }
 
-  var findings = Findings(network, Detail { shows_events: options.trace })
+  detail = Detail { shows_misses: not options.quiet, shows_events: options.trace }
+  var findings = Findings(network, detail)
   var trouble: Text? = none
   play(edit simulation, edit findings, options.length.micros()) catch e {
     trouble = match e {

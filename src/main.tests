@@ -101,7 +101,7 @@ test "a missed deadline is explained, and exits with 1" {
   with_tool(() => {
     script("front", ["", "offer brake 0102030405060708\n", ""])
     script("rear", ["offer block 0102030405060708\n", "offer speed\n", ""])
-    stdout = """
+    misses = """
       MISSED brake: offered at 1.000 ms, delivered after 1.400 ms, deadline 1.200 ms
           1.200 ms  sending brake itself (1 frame)
           0.200 ms  blocked by block (1 frame)
@@ -112,6 +112,21 @@ test "a missed deadline is explained, and exits with 1" {
           refused 1 time, first when rear's mailboxes held 1 block
 
       """
-    expect run_command("bus.json --for 3ms") == CommandResult { exit_code: 1, stdout }
+    totals = """
+      message  priority  offered  delivered  overwritten  refused  waiting  deadline  worst delay  missed
+      brake           1        1          1            0        0        0  1.200 ms     1.400 ms       1
+      speed           2        1          0            0        1        0  1.000 ms    >2.000 ms       1
+      block           3        1          1            0        0        0  2.000 ms     1.200 ms       0
+
+      brake was crowded out by block (0.200 ms)
+      speed was crowded out by brake (1.200 ms), block (0.200 ms)
+
+      2 deadlines missed in 3.000 ms. The wire was busy 80.0% of the time.
+
+      """
+    is_quiet = each(false, true)
+    stdout: Text = if is_quiet { totals } else { "{misses}\n{totals}" }
+    expect run_command(if is_quiet { "bus.json --for 3ms --quiet" } else { "bus.json --for 3ms" })
+      == CommandResult { exit_code: 1, stdout }
   })
 }
