@@ -1,8 +1,10 @@
 // pretendbus BUS_FILE --for DURATION
 import cli
 import io
+import sockets
 import system
-import ./child { Patience }
+import tasks
+import ./child { Patience, grace }
 import ./findings { Detail, Findings }
 import ./network { Network, max_time, parse }
 import ./report
@@ -61,6 +63,8 @@ fn run(network: Network, folder: Path, options: Options) -> u8 {
   var trouble: Text? = none
   play(edit simulation, edit findings, options.length.micros()) catch e {
     trouble = match e {
+      // A signal makes every wait fail, which is no fault of whoever was being waited for.
+      _ if tasks.is_canceled() => "interrupted"
       ControllerFailed(failure) => failure.describe()
       io.Error(cause) => "output was lost: {cause}"
     }
@@ -69,7 +73,8 @@ fn run(network: Network, folder: Path, options: Options) -> u8 {
   }
 
   // A run that stopped early is still reported, as far as it got.
-  io.write_stdout(findings.conclude(simulation.bus)) catch e {
+  conclusion = findings.conclude(simulation.bus)
+  as_cleanup(() => io.write_stdout(conclusion)) catch e {
     trouble = trouble else "output was lost: {e}"
   }
 
@@ -87,5 +92,11 @@ fn main() -> u8 {
     return complain(:bad_setup, "{options.bus_file.text()}: {e.reason}")
   }
 
-  run(network, "{options.bus_file.setting().parent_folder()}", options)
+  folder: Path = "{options.bus_file.setting().parent_folder()}"
+
+  // After a signal, the run needs time to end its controllers and print what it has found.
+  (exit_code, received) =
+    sockets.until_signal([:int, :term, :hup], grace + 4s, () => run(network, folder, options))
+  if received is some(signal) { Signals.exit_with_signal(signal) }
+  exit_code
 }

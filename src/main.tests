@@ -1,6 +1,6 @@
 // These tests run the real main on a simulated machine, with scripted controllers.
 import exec { Script, ScriptStep }
-import server/scenarios { CommandResult, run_command, write_file }
+import server/scenarios { CommandResult, run_command, start_command, write_file }
 
 with scenarios
 
@@ -128,5 +128,19 @@ test "a missed deadline is explained, and exits with 1" {
     stdout: Text = if is_quiet { totals } else { "{misses}\n{totals}" }
     expect run_command(if is_quiet { "bus.json --for 3ms --quiet" } else { "bus.json --for 3ms" })
       == CommandResult { exit_code: 1, stdout }
+  })
+}
+
+test "Ctrl-C ends the controllers, and reports the ticks that were completed" {
+  with_tool(() => {
+    script("front", ["offer brake\n", "offer brake\n"], 2s)
+    script("rear", ["", "offer speed\n"])
+    process = start_command("bus.json --for 2ms")
+    scenarios.wait(3s)
+    process.signal(:int)
+    expect process.wait_for_exit(10s) == 130
+    expect process.stderr() == "pretendbus: stopped at 1.000 ms: interrupted\n"
+    expect process.stdout().ends_with("in 1.000 ms. The wire was busy 40.0% of the time.\n")
+    expect Exec.signals.count(signal => signal is :term) == 2
   })
 }
