@@ -78,28 +78,32 @@ pub fn Child.tell(edit self, line: Str) { @news.add(line) }
 pub fn Child.tick(edit self, now: Int) -> List<Offer> {
   prompt = replace(edit @news, "") + protocol.tick_line(now)
   input = @input
-
-  // Writing first could deadlock with a controller that offers as it reads, once both pipes fill.
   tasks.limit_waits(@patience.timeout, () => {
-    tasks.all(() => @read_offers(now), () => send(input, prompt)).0
+    // Writing first could deadlock with a controller that offers as it reads, once both pipes fill.
+    (answer, _) = tasks.all(() => @read_answer(now), () => send(input, prompt))
+    if not answer.has_done_line { fail @ending() }
+    answer.offers
   })
 }
 
 // Sends the last news and closes the input, and fails unless the controller then exits cleanly.
-pub fn Child.finish(edit self, now: Int) {
+// A controller may react to that news before it sees `stop`, so this can return offers too.
+pub fn Child.finish(edit self, now: Int) -> List<Offer> {
   prompt = replace(edit @news, "") + protocol.stop_line(now)
   input = @input
   tasks.limit_waits(@patience.timeout, () => {
-    _ = tasks.all(
-      () => if @next_line() { fail Fault.wrote_after_stop },
+    (answer, _) = tasks.all(
+      () => @read_answer(now),
       () => {
         send(input, prompt)
         Net.close(input)
       },
     )
 
+    if answer.has_done_line and @next_line() { fail Fault.wrote_after_stop }
     ending = @ending()
     if ending is not :exited(0) { fail ending }
+    answer.offers
   })
 }
 
@@ -113,19 +117,22 @@ fn send(input: net.ConnId, text: Str) {
   }
 }
 
-fn Child.read_offers(edit self, now: Int) -> List<Offer> {
+data Answer { offers: List<Offer>, has_done_line: Bool }
+
+// Reads up to a `done`, or else to the end of the output.
+fn Child.read_answer(edit self, now: Int) -> Answer {
   var offers = List<Offer>()
   while @next_line() {
     line = @vocabulary.parse(@lines.line(), now) catch mistake {
       fail Fault.bad_line(@lines.line().utf8_lossy(), mistake)
     }
 
-    :offer(offer) = line else return offers
+    :offer(offer) = line else return Answer { offers, has_done_line: true }
     if offers.size == @patience.max_offers { fail Fault.too_many_offers }
     offers.push(offer)
   }
 
-  fail @ending()
+  Answer { offers, has_done_line: false }
 }
 
 // Returns false at the end of the controller's output.

@@ -20,7 +20,7 @@ test "a controller gets its news with each tick, and may answer in pieces" {
   expect child.tick(0)
     == [Offer { message: block, payload: [1] }, Offer { message: speed, payload: [] }]
   child.tell("last\n")
-  child.finish(1000)
+  expect child.finish(1000).is_empty()
   expect Exec.stdin_of(0) == "first\ntick 0\nlast\nstop 1000\n"
 }
 
@@ -42,13 +42,14 @@ test "a controller that doesn't answer properly is at fault" {
 fn fault_at_finish(steps: List<ScriptStep>, code: Int = 0) -> Fault? {
   var child = rear([ScriptStep.stdout("done 0\n")] + steps, code)
   _ = child.tick(0)
-  child.finish(1000) catch fault { return fault }
+  _ = child.finish(1000) catch fault { return fault }
   none
 }
 
 test "a controller has to end quietly, promptly and with 0" {
   expect fault_at_finish([]) is none
-  expect fault_at_finish([:stdout("offer speed\n"), :read_to_end]) == :wrote_after_stop
+  expect fault_at_finish([:read_to_end, :stdout("done 1000\n")]) is none
+  expect fault_at_finish([:stdout("done 1000\noffer speed\n"), :read_to_end]) == :wrote_after_stop
   expect fault_at_finish([:read_to_end], code: 1) == :exited(1)
   expect fault_at_finish([:read_to_end, :sleep(1h)]) == :no_answer
 }

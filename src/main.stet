@@ -42,14 +42,13 @@ fn complain(exit: Exit, message: Str) -> u8 {
 }
 
 fn play(edit simulation: Simulation, edit findings: Findings, end: Int) {
-  while simulation.bus.meter.now < end {
-    text = findings.observe(simulation.tick(end))
+  while simulation.bus.meter.now < end { print(findings.observe(simulation.tick(end))) }
+  print(findings.observe(simulation.finish()))
+}
 
-    // This is written between ticks, so that a slow reader can't use up a controller's time.
-    if not text.is_empty() { io.write_stdout(text) }
-  }
-
-  simulation.finish()
+// This doesn't buffer, or a slow reader could block a later flush and use up a controller's time.
+fn print(text: Str) {
+  if not text.is_empty() { io.write_stdout(text) }
 }
 
 fn run(network: Network, folder: Path, options: Options) -> u8 {
@@ -74,9 +73,7 @@ fn run(network: Network, folder: Path, options: Options) -> u8 {
 
   // A run that stopped early is still reported, as far as it got.
   conclusion = findings.conclude(simulation.bus)
-  as_cleanup(() => io.write_stdout(conclusion)) catch e {
-    trouble = trouble else "output was lost: {e}"
-  }
+  as_cleanup(() => print(conclusion)) catch e { trouble = trouble else "output was lost: {e}" }
 
   if trouble is some(reason) {
     return complain(:incomplete, "stopped at {report.ms(simulation.bus.meter.now)}: {reason}")

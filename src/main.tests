@@ -144,3 +144,22 @@ test "Ctrl-C ends the controllers, and reports the ticks that were completed" {
     expect Exec.signals.count(signal => signal is :term) == 2
   })
 }
+
+test "an offer made in reaction to the very last delivery is counted as waiting" {
+  with_tool(() => {
+    script("front", ["offer brake\n"])
+    gateway = Script {
+      steps: [
+        :stdout("done 0\n"),
+        :read_until("received 400 brake\n"),
+        :stdout("offer speed\n"),
+        :read_to_end,
+      ],
+    }
+
+    Exec.register("rear", gateway)
+    result = run_command("bus.json --for 1ms")
+    expect result.exit_code == 0
+    expect result.stdout.lines()[2].words().list()[..7].join(" ") == "speed 2 1 0 0 0 1"
+  })
+}

@@ -37,11 +37,7 @@ pub fn Simulation.tick(edit self, end: Int) -> List<Event> {
   now = @bus.meter.now
   ask_all(edit @nodes, (edit node) => node.offers = node.child.tick(now))
 
-  var events = List<Event>()
-  for node in @nodes {
-    for offer in node.offers { events.push(@bus.offer(offer)) }
-  }
-
+  var events = @take_offers()
   until = min(now + @network.timing.tick_us, end)
   while @bus.step(until) is some(event) { events.push(event) }
   for event in events {
@@ -51,10 +47,21 @@ pub fn Simulation.tick(edit self, end: Int) -> List<Event> {
   events
 }
 
-// Tells the controllers that the run is over, and waits for them to exit.
-pub fn Simulation.finish(edit self) {
+// Tells the controllers that the run is over, and waits for them to exit. Any last offers are
+// counted, though the wire has no time left for them.
+pub fn Simulation.finish(edit self) -> List<Event> {
   now = @bus.meter.now
-  ask_all(edit @nodes, (edit node) => node.child.finish(now))
+  ask_all(edit @nodes, (edit node) => node.offers = node.child.finish(now))
+  @take_offers()
+}
+
+fn Simulation.take_offers(edit self) -> List<Event> {
+  var events = List<Event>()
+  for node in @nodes {
+    for offer in node.offers { events.push(@bus.offer(offer)) }
+  }
+
+  events
 }
 
 // Ends any controllers that are still running.
