@@ -1,0 +1,121 @@
+#!/bin/sh
+# Tries the built program, $PROGRAM, on real children that misbehave.
+set -eu
+
+mkdir rig
+cat > rig/bus.json <<'END'
+{
+  "timing": {"tick_us": 1000, "frame_us": 400, "byte_us": 10},
+  "controllers": [{"name": "ecu", "command": ["./ecu"], "mailboxes": 1}],
+  "messages": [{"name": "m", "priority": 1, "sender": "ecu", "max_bytes": 8, "deadline_us": 1000}]
+}
+END
+
+die() { echo "$title: $*"; tail out err; exit 1; }
+expect_text() { grep -q -- "$2" "$1" || die "expected '$2' in $1"; }
+
+# Begins a case. Takes its title, and the controller's script on standard input.
+controller() {
+  title=$1
+  rm -f rig/pids
+  { echo '#!/bin/sh'; cat; } > rig/ecu
+  chmod +x rig/ecu
+}
+
+expect_exit() {
+  expected=$1
+  shift
+  code=0
+  "$PROGRAM" rig/bus.json "$@" > out 2> err || code=$?
+  [ "$code" = "$expected" ] || die "expected exit code $expected, but got $code"
+}
+
+# Waits up to 10 seconds for a command to succeed.
+eventually() {
+  for _ in $(seq 100); do
+    if "$@"; then return; fi
+    sleep 0.1
+  done
+  die "this never held: $*"
+}
+
+is_dead() { ! grep -qs '^State:.[^Z]' "/proc/$1/status"; }
+
+expect_none_left() {
+  [ -s rig/pids ] || die "the controller didn't record its processes"
+  for pid in $(cat rig/pids); do eventually is_dead "$pid"; done
+}
+
+controller "a crash is reported, with the controller's own errors" <<'END'
+echo 'about to crash' >&2
+kill -KILL $$
+END
+expect_exit 3 --for 5ms
+expect_text err 'about to crash'
+expect_text err 'ecu was killed by signal 9'
+
+controller "a controller that closes its output and lingers is ended" <<'END'
+echo $$ > pids
+exec sleep 60 >&-
+END
+expect_exit 3 --for 5ms --timeout 2s
+expect_text err "closed its output but didn't exit"
+expect_none_left
+
+controller "a runaway controller is stopped" <<'END'
+exec yes 'offer m'
+END
+expect_exit 3 --for 5ms
+expect_text err 'too many offers'
+
+controller "an endless line is stopped" <<'END'
+exec cat /dev/zero
+END
+expect_exit 3 --for 5ms
+expect_text err 'too long'
+
+controller "filling both pipes at once doesn't deadlock" <<'END'
+while read -r verb time _; do
+  case $verb in
+    overwrote) echo 'offer m 0102030405060708' ;;
+    tick)
+      if [ "$time" = 0 ]; then yes 'offer m' | head -n 20001; fi
+      echo "done $time" ;;
+  esac
+done
+END
+expect_exit 0 --for 2ms --timeout 60s
+expect_text out '^m  *1  *60000  *2  *59997  *0  *1 '
+
+controller "a helper that's left behind ends with the run" <<'END'
+setsid sleep 60 &
+echo $$ $! > pids
+while read -r verb time _; do
+  if [ "$verb" = tick ]; then echo 'offer m'; echo "done $time"; fi
+done
+END
+expect_exit 0 --for 5ms
+expect_none_left
+
+title="a slow reader of the report doesn't count against a controller"
+"$PROGRAM" rig/bus.json --for 2s --trace --timeout 2s 2> err | { sleep 4; cat; } > out
+expect_text out '^0 deadlines missed in 2000.000 ms'
+
+title="a reader that goes away ends the run"
+"$PROGRAM" rig/bus.json --for 1h --trace 2> err | head -n 1 > out
+expect_none_left
+
+for signal in TERM KILL; do
+  controller "a stubborn controller and its helper don't outlive SIG$signal" <<'END'
+trap '' TERM
+setsid sleep 60 &
+echo $$ $! > pids
+wait
+END
+  "$PROGRAM" rig/bus.json --for 1s --timeout 60s > out 2> err &
+  eventually test -s rig/pids
+  kill -$signal $!
+  if wait $!; then die "the run succeeded"; fi
+  expect_none_left
+  if [ $signal = TERM ]; then expect_text err 'interrupted'; fi
+done
