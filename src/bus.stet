@@ -46,6 +46,9 @@ spec fn is_quiet(outboxes: [Outbox]) -> Bool {
 }
 
 pub fn Bus.new(network: Network) -> Bus {
+  claim every id, controller in network.controllers { result.mailboxes[id] == controller.mailboxes }
+  claim every id, message in network.messages { result.outboxes[id].message == message }
+
   Bus {
     timing: network.timing,
     mailboxes: network.controllers.map(controller => controller.mailboxes),
@@ -62,15 +65,19 @@ pub fn Bus.offer(edit self, offer: Offer) -> Event uses nothing {
   claim @wire == old @wire and @meter.now == old @meter.now
   claim @outboxes.size == old @outboxes.size
   claim every id, outbox in @outboxes {
-    outbox.on_wire == (old @outboxes)[id].on_wire
-      and outbox.counts.offered
-        == (old @outboxes)[id].counts.offered + (if id == offer.message { 1 } else { 0 })
+    before = (old @outboxes)[id]
+    outbox.message == before.message
+      and outbox.on_wire == before.on_wire
+      and outbox.counts.delivered == before.counts.delivered
+      and outbox.counts.offered == before.counts.offered + (if id == offer.message { 1 } else { 0 })
   }
 
-  // An offer is refused only if its sender's mailboxes are all full.
+  // An offer is refused only if its sender's mailboxes are all full. Otherwise it's now waiting.
   claim if result.kind is :offered(:refused) {
     sender = @outboxes[offer.message].message.sender
     held_by(@outboxes, sender) == @mailboxes[sender]
+  } else {
+    @outboxes[offer.message].queue.last()?.payload == offer.payload
   }
 
   room = @room(@outboxes[offer.message].message.sender)
@@ -108,6 +115,23 @@ pub fn Bus.step(edit self, until: Int) -> Event? uses nothing {
     @meter.now == old @meter.now
       and @wire is some(next)
       and is_most_urgent(old @outboxes, next.message)
+      and @outboxes[next.message].on_wire is some(sent)
+      and sent == (old @outboxes)[next.message].queue[0]
+      and next.ends == @meter.now + @timing.frame_us + @timing.byte_us * sent.payload.size
+  }
+
+  // Nothing gets ahead of the next tick's offers.
+  claim if old @wire is none and @meter.now == until { @wire is none }
+
+  // The wire loses nothing, and counts a delivery only when it reports one.
+  claim every id, outbox in @outboxes {
+    before = (old @outboxes)[id]
+    is_delivered = result is some(event) and event.message == id and event.kind is :delivered(_)
+    outbox.message == before.message
+      and outbox.counts.offered == before.counts.offered
+      and outbox.counts.overwritten == before.counts.overwritten
+      and outbox.counts.refused == before.counts.refused
+      and outbox.counts.delivered == before.counts.delivered + (if is_delivered { 1 } else { 0 })
   }
 
   // A transmission is never interrupted. It goes on, or is delivered at its time as it was sent.

@@ -48,6 +48,7 @@ pub fn Outbox.offer(edit self, take payload: Payload, room: Room, meter: Frozen<
   claim @counts.offered == old @counts.offered + 1
   claim @counts.overwritten == old @counts.overwritten + (if result is :overwrote { 1 } else { 0 })
   claim @counts.refused == old @counts.refused + (if result is :refused { 1 } else { 0 })
+  claim (result is :overwrote) == (not @message.is_queued and old @queue.size > 0)
 
   // Whatever becomes of an offer, a clock is running for it, and none is restarted.
   claim @waiting_since() == ((old self).waiting_since() else meter.now)
