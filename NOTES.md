@@ -12,3 +12,17 @@
 5. A controller never holds more messages than it has mailboxes, and is refused only when they're all full.
 6. No missed deadline is hidden, and each microsecond of its delay is put down to what the wire was doing.
 7. No controller is left running after the run, however it ends.
+
+## Other rules
+- Ticks come at 0, `tick_us` and so on, up to but not including the end of the run. The wire runs between them, to the microsecond.
+- A transmission that ends exactly on a tick frees its mailbox before that tick's offers, and those offers compete for the wire.
+- A controller's offers get mailboxes in the order that it wrote them. An urgent one never evicts another message.
+- A delivery exactly at its deadline is on time. A message that's undelivered when the run ends is a miss once its deadline has been reached.
+- A wait counts as one miss, however many offers were overwritten or refused during it.
+- The "crowded out by" line names the three largest rivals. It adds up all of a message's misses, so traffic that delayed two of its offers counts twice.
+- Offers that a controller makes in its answer to `stop` are counted, but never sent. `done` is optional there.
+- A controller that exits early, writes a bad line or goes over a limit ends the run, and none of that tick's offers are counted. If several fail in one tick, the first in the bus file is named.
+- A line may be 1,024 bytes longer than the longest name and payload that its controller can offer.
+- A sender receives its own message only if it subscribes to it.
+- When a run stops early, controllers get SIGTERM, and SIGKILL a second later. Processes that they started end with them.
+- A run, a tick, a deadline and a transmission can each last at most 10^15 microseconds, which is about 31 years.

@@ -1,3 +1,83 @@
 # pretendbus
 
-Runs control programs as though they shared one slow priority wire. See SPEC.md.
+Runs control programs as children on a simulated clock, as though they shared one slow priority wire. It reports each message's worst delay, and the traffic behind every missed deadline. It's for Linux.
+
+    stet build
+    tmp/main demo/car.json --for 100ms
+
+The demo needs Python 3.10. Its engine has a bug, in that a log upload takes all of its mailboxes. This is the end of [its report](demo/report.txt):
+
+    MISSED torque: offered at 65.000 ms, delivered after 16.680 ms, deadline 5.000 ms
+       10.960 ms  blocked by log_block (11 frames)
+        4.320 ms  outranked by wheel_speed (4 frames)
+        0.800 ms  idle wire, with no retry after a refusal
+        0.600 ms  sending torque itself (1 frame)
+        refused 3 times, first when engine's mailboxes held 3 log_block
+
+    message      priority  offered  delivered  overwritten  refused  waiting   deadline  worst delay  missed
+    skid               10       12         12            0        0        0   2.000 ms     1.600 ms       0
+    wheel_speed        20       20         20            0        0        0   5.000 ms     3.840 ms       0
+    torque             30       20         16            1        3        0   5.000 ms    16.680 ms       3
+    log_request        80        1          1            0        0        0  20.000 ms     2.200 ms       0
+    log_block          90       36         12            0       24        0  50.000 ms     5.200 ms       0
+
+    torque was crowded out by log_block (10.960 ms), skid (9.120 ms), wheel_speed (7.560 ms)
+
+    3 deadlines missed in 100.000 ms. The wire was busy 53.8% of the time.
+
+| Option | What it does |
+|-|-|
+| `--for 100ms` | Sets how much simulated time to run. It's required. |
+| `--quiet` | Leaves out the explanation of each miss. |
+| `--trace` | Prints every offer and transmission too. |
+| `--timeout 10s` | Sets the real time that a controller may take over one tick. Raise it to use a debugger. |
+| `--max-offers 100000` | Sets how many offers a controller may make in one tick, to stop a runaway loop. |
+
+It exits with 0 if no deadline was missed, 1 if one was, and 2 if the run couldn't start. It exits with 3 if a controller failed or output was lost. After a controller's failure or Ctrl-C, it still reports the ticks that were completed.
+
+## The bus file
+```json
+{
+  "timing": {"tick_us": 1000, "frame_us": 440, "byte_us": 80},
+  "controllers": [
+    {"name": "dash", "command": ["sh", "dash.sh"], "mailboxes": 2}
+  ],
+  "messages": [
+    {"name": "log_request", "priority": 80, "sender": "dash", "max_bytes": 1,
+     "deadline_us": 20000, "subscribers": [], "queued": false}
+  ]
+}
+```
+Only `subscribers` and `queued` are optional. The commands run in the bus file's folder, with your rights, so use only a bus file that you trust.
+
+- **The wire.** A transmission takes `frame_us` microseconds, and `byte_us` more for each byte. Whenever the wire is free, the waiting message with the lowest `priority` number goes next. No two messages may share a priority.
+- **Mailboxes.** An offer holds one of its sender's mailboxes until it's delivered. A new offer overwrites one of the same message that hasn't reached the wire, unless the message is `queued`, whose offers go in order. Otherwise it needs a free mailbox, or it's refused.
+- **Delays.** A delay runs from the offer to the end of its transmission, and is a miss if it's over the deadline. If an offer is overwritten or refused, its clock keeps running until the offer that takes its place is delivered. `>` marks a delay that hadn't ended when the run did.
+
+## Writing a controller
+A controller reads lines on standard input and writes lines on standard output. Its standard error is passed through. TIME is in microseconds from the start, and HEX is the payload, which is left out if it's empty.
+
+At each tick, it reads what has happened since the last one, and then `tick`:
+
+| It reads | Meaning |
+|-|-|
+| `accepted TIME NAME HEX` | Its offer got a free mailbox. |
+| `overwrote TIME NAME HEX` | Its offer replaced an earlier one. |
+| `refused TIME NAME HEX` | Its offer was dropped, since its mailboxes were full. |
+| `sent TIME NAME HEX` | Its message was delivered, and the mailbox is free. |
+| `received TIME NAME HEX` | A message that it subscribes to arrived. |
+| `tick TIME` | It has to answer now. |
+| `stop TIME` | The run is over. Its input ends here, and it has to exit with 0. |
+
+It answers with any number of `offer NAME HEX` lines, and then `done TIME`, with the tick's time. **It has to flush its output after `done`.** [demo/dash.sh](demo/dash.sh) is a whole controller in a few lines. A run repeats exactly, as long as each controller's answers depend only on what it reads.
+
+## What's proved and what's tested
+These are proved of the simulated bus:
+- Whenever the wire is free, the most urgent waiting message goes next, at once.
+- A transmission takes the time that the timing rule gives, is never interrupted, and is delivered as it was sent.
+- Every offer that reaches the bus is counted once, as delivered, overwritten, refused or waiting.
+- No controller holds more offers than it has mailboxes, and none is refused while it has a free one.
+- Overwriting or refusing an offer doesn't restart the clock of that message's oldest wait.
+- A measured delay is a miss if it's over its deadline, and not if it's under. A miss's traffic adds up to exactly its delay.
+
+The rest is only tested. That includes which message each part of a delay is put down to, which is compared with a slow model, and reading the bus file, the lines to and from controllers, and the printed report. Tests with real processes check that random pauses and the number of cores don't change a byte of the report, and that no child outlives the run.
