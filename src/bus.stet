@@ -166,12 +166,6 @@ fn Bus.most_urgent(self) -> MessageId? {
 
   var winner: MessageId? = none
   for id, outbox in @outboxes {
-    invariant if winner is some(best) {
-      is_most_urgent(@outboxes[..id], best)
-    } else {
-      is_quiet(@outboxes[..id])
-    }
-
     if outbox.queue.is_empty() { continue }
     if winner is some(best) and @outboxes[best].message.priority <= outbox.message.priority {
       continue

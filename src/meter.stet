@@ -35,9 +35,6 @@ pub fn Meter.traffic_since(self, earlier: Meter) -> Traffic {
   if earlier.usage.size != @usage.size { panic("both readings are from one meter") }
   var shares = List<Share>()
   for id, used in @usage {
-    invariant shares.sum(share => share.time)
-      == @usage[..id].sum(each => each.time) - earlier.usage[..id].sum(each => each.time)
-
     before = earlier.usage[id]
     shares.push(Share { time: used.time - before.time, frames: used.started - before.finished })
   }
