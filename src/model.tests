@@ -1,6 +1,6 @@
 // Compares the bus with a slow model, which moves one microsecond at a time and forgets nothing.
 import ./bus { Bus, Offer }
-import ./delays { Delay }
+import ./meter { Share, Traffic }
 import ./network { Message, Network, Timing }
 import ./samples
 
@@ -9,16 +9,26 @@ type Fate = waiting | sending | delivered | overwritten | refused
 // `served_at` is when this offer was delivered, or else the one that took its place.
 data Entry { message: Size, at: Int, payload: List<u8>, fate: Fate, served_at: Int? = none }
 
+// One microsecond: the entry that was on the wire, and which controllers had no mailbox free.
+data Instant { sending: Size?, is_full: List<Bool> }
+
 data Model {
   network: Network,
   entries: List<Entry> = [],
-  history: List<Int?> = [],  // The message on the wire in each microsecond so far.
+  history: List<Instant> = [],
   remaining: Int = 0,
   deliveries: List<Delivery> = [],
 }
 
-// `blame` has each message's time on the wire during the delay, if the deadline was missed.
-data Delivery { message: Int, payload: List<u8>, since: Int, at: Int, blame: List<Int>? }
+// There's only `blame` if the deadline was missed.
+data Delivery { message: Int, payload: List<u8>, since: Int, at: Int, blame: Traffic? }
+
+fn Model.is_full(self, sender: Int) -> Bool {
+  held = @entries.count(
+    entry => @network.messages[entry.message].sender == sender and entry.fate is :waiting | :sending
+  )
+  held >= @network.controllers[sender].mailboxes
+}
 
 fn Model.offer(edit self, message: Size, payload: List<u8>) {
   messages = @network.messages
@@ -28,33 +38,32 @@ fn Model.offer(edit self, message: Size, payload: List<u8>) {
     }
   }
 
-  sender = messages[message].sender
-  held = @entries.count(
-    entry => messages[entry.message].sender == sender and entry.fate is :waiting | :sending
-  )
-  fate: Fate = if held < @network.controllers[sender].mailboxes { :waiting } else { :refused }
+  fate: Fate = if @is_full(messages[message].sender) { :refused } else { :waiting }
   @entries.push(Entry { message, at: @history.size, payload, fate })
 }
 
 fn Model.pass_microsecond(edit self) {
   if @remaining == 0 { @arbitrate() }
-  sending = @entries.find_where(entry => entry.fate is :sending) else return @history.push(none)
+  instant = Instant {
+    sending: @entries.find_where(entry => entry.fate is :sending),
+    is_full: List.filled_by(@network.controllers.size, id => @is_full(id)),
+  }
+
+  @history.push(instant)
+  sending = instant.sending else return
   message = @entries[sending].message
-  @history.push(message)
   @remaining -= 1
   if @remaining > 0 { return }
 
   at = @history.size
   @entries[sending].fate = :delivered
-  var since = at
+  wait = @waits(message)[0]
   for edit entry in @entries[..sending + 1] {
-    if entry.message == message and entry.served_at is none {
-      entry.served_at = at
-      since = min(since, entry.at)
-    }
+    if entry.message == message and entry.served_at is none { entry.served_at = at }
   }
 
-  blame = if at - since > @network.messages[message].deadline { @times_since(since) } else { none }
+  since = wait[0].at
+  blame = if at - since > @network.messages[message].deadline { @blame(wait) } else { none }
   @deliveries.push(Delivery { message, payload: @entries[sending].payload, since, at, blame })
 }
 
@@ -65,12 +74,45 @@ fn Model.arbitrate(edit self) {
   @remaining = @network.timing.frame_us + @network.timing.byte_us * best.payload.size
 }
 
-fn Model.times_since(self, since: Int) -> List<Int> {
-  List.filled_by(@network.messages.size, id => @history[since..].count(carried => carried == id))
+// The offers in each of a message's waits that haven't ended. A lost offer joins the next one.
+fn Model.waits(self, message: Int) -> List<List<Entry>> {
+  var waits = List<List<Entry>>(), joins = false
+  for entry in @entries {
+    if entry.message != message or entry.served_at is not none { continue }
+    if joins { waits[waits.size - 1].push(entry) } else { waits.push([entry]) }
+    joins = entry.fate is :overwritten | :refused
+  }
+
+  waits
 }
 
-fn blame_of(delay: Delay) -> List<Int>? {
-  delay.miss.map(miss => miss.traffic.shares.map(share => share.time))
+// Traffic is blamed for exactly the time in which the wait had a mailbox or its sender had none
+// free.
+fn Model.blame(self, wait: [Entry]) -> Traffic {
+  sender = @network.messages[wait[0].message].sender
+  var traffic = Traffic { idle: 0, shares: List.filled(@network.messages.size, Share {}) }
+  var frames = Set<Int>()
+  for time in wait[0].at..@history.size {
+    has_mailbox = wait.any(entry => entry.at <= time and entry.fate is not :refused)
+    if has_mailbox or @history[time].is_full[sender] {
+      frame = @history[time].sending else panic("the wire is busy while any mailbox is in use")
+      edit share = traffic.shares[@entries[frame].message]
+      share.time += 1
+      if frames.add(frame) { share.frames += 1 }
+    } else {
+      traffic.idle += 1
+    }
+  }
+
+  traffic
+}
+
+// When each open wait began, and its blame if the run ended now.
+fn Model.open_delays(self, message: Int) -> List<(Int, Traffic?)> {
+  @waits(message).map(wait => {
+    is_late = @history.size - wait[0].at >= @network.messages[message].deadline
+    (wait[0].at, if is_late { @blame(wait) } else { none })
+  })
 }
 
 type Few = Int where 0 <= it <= 3
@@ -112,10 +154,16 @@ test "the bus agrees with the model" (kinds: [Kind; 4], mailboxes: [Few; 2], ste
             payload: event.payload,
             since: delay.since,
             at: event.at,
-            blame: blame_of(delay),
+            blame: delay.miss?.traffic,
           })
         }
       }
+    }
+
+    // A run can end after any step.
+    for id, outbox in bus.outboxes {
+      expect outbox.open_delays(bus.meter).map(delay => (delay.since, delay.miss?.traffic))
+        == model.open_delays(id)
     }
   }
 
@@ -127,7 +175,5 @@ test "the bus agrees with the model" (kinds: [Kind; 4], mailboxes: [Few; 2], ste
     expect outbox.counts.overwritten == entries.count(entry => entry.fate is :overwritten)
     expect outbox.counts.refused == entries.count(entry => entry.fate is :refused)
     expect outbox.waiting() == entries.count(entry => entry.fate is :waiting | :sending)
-    expect outbox.open_delays(bus.meter).first()?.since
-      == entries.first_where(entry => entry.served_at is none)?.at
   }
 }
