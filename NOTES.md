@@ -1,8 +1,7 @@
 # Notes
 
 ## Open questions
-- **Does an overwritten or refused offer miss its deadline?** The spec doesn't say. If each offer had its own clock, a message that's starved for a second, but overwritten every 10 ms, would look punctual. So a lost offer leaves its clock running, and the next offer of that message inherits it. The delay is how long the subscribers went without the news. A refusal that's retried in time isn't a miss, and one that's never retried is.
-- **Is a message that's on the wire when the run ends "still waiting"?** It's counted so, since nobody has received it and the spec has no fifth count.
+None.
 
 ## Rules that must always hold
 1. Whenever the wire is free, the highest-priority waiting message goes next, at once.
@@ -10,16 +9,19 @@
 3. The computer's own scheduling never changes who wins, or anything else in the report.
 4. Every offered message is counted exactly once: as delivered, overwritten, refused or still waiting.
 5. A controller never holds more messages than it has mailboxes, and is refused only when they're all full.
-6. No missed deadline is hidden, and each microsecond of its delay is put down to what the wire was doing.
+6. No missed deadline is hidden, and the parts of a miss add up to exactly its delay.
 7. No controller is left running after the run, however it ends.
+8. Traffic is blamed for exactly the time in which the late offer had a mailbox or its sender had none free.
 
 ## Other rules
 - Ticks come at 0, `tick_us` and so on, up to but not including the end of the run. The wire runs between them, to the microsecond.
 - A transmission that ends exactly on a tick frees its mailbox before that tick's offers, and those offers compete for the wire.
 - A controller's offers get mailboxes in the order that it wrote them. An urgent one never evicts another message.
 - A delivery exactly at its deadline is on time. A message that's undelivered when the run ends is a miss once its deadline has been reached.
-- A wait counts as one miss, however many offers were overwritten or refused during it.
-- The "crowded out by" line names the three largest rivals. It adds up all of a message's misses, so traffic that delayed two of its offers counts twice.
+- A message that's on the wire when the run ends counts as still waiting.
+- A wait counts as one miss, however many offers were overwritten or refused during it. A refusal that's retried in time isn't a miss, and one that's never retried is.
+- A miss's parts are listed longest first. In a tie, the most urgent message comes first, and the "no retry" line last.
+- The "crowded out by" line names the three largest rivals. It adds up the blamed time of all of a message's misses, so traffic that delayed two of its offers counts twice. It's left out if no other message was blamed.
 - Offers that a controller makes in its answer to `stop` are counted, but never sent. `done` is optional there.
 - A controller that exits early, writes a bad line or goes over a limit ends the run, and none of that tick's offers are counted. If several fail in one tick, the first in the bus file is named.
 - A line may be 1,024 bytes longer than the longest name and payload that its controller can offer.

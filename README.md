@@ -8,9 +8,9 @@ Runs control programs as children on a simulated clock, as though they shared on
 The demo needs Python 3.10. Its engine has a bug, in that a log upload takes all of its mailboxes. This is the end of [its report](demo/report.txt):
 
     MISSED torque: offered at 65.000 ms, delivered after 16.680 ms, deadline 5.000 ms
-       10.960 ms  blocked by log_block (11 frames)
-        4.320 ms  outranked by wheel_speed (4 frames)
-        0.800 ms  idle wire, with no retry after a refusal
+        7.720 ms  no retry after a refusal, though a mailbox was free
+        6.400 ms  blocked by log_block (9 frames)
+        1.960 ms  outranked by wheel_speed (3 frames)
         0.600 ms  sending torque itself (1 frame)
         refused 3 times, first when engine's mailboxes held 3 log_block
 
@@ -21,7 +21,7 @@ The demo needs Python 3.10. Its engine has a bug, in that a log upload takes all
     log_request        80        1          1            0        0        0  20.000 ms     2.200 ms       0
     log_block          90       36         12            0       24        0  50.000 ms     5.200 ms       0
 
-    torque was crowded out by log_block (10.960 ms), skid (9.120 ms), wheel_speed (7.560 ms)
+    torque was crowded out by skid (9.120 ms), log_block (6.400 ms), wheel_speed (5.200 ms)
 
     3 deadlines missed in 100.000 ms. The wire was busy 53.8% of the time.
 
@@ -53,6 +53,7 @@ Only `subscribers` and `queued` are optional. The commands run in the bus file's
 - **The wire.** A transmission takes `frame_us` microseconds, and `byte_us` more for each byte. Whenever the wire is free, the waiting message with the lowest `priority` number goes next. No two messages may share a priority.
 - **Mailboxes.** An offer holds one of its sender's mailboxes until it's delivered. A new offer overwrites one of the same message that hasn't reached the wire, unless the message is `queued`, whose offers go in order. Otherwise it needs a free mailbox, or it's refused.
 - **Delays.** A delay runs from the offer to the end of its transmission, and is a miss if it's over the deadline. If an offer is overwritten or refused, its clock keeps running until the offer that takes its place is delivered. `>` marks a delay that hadn't ended when the run did.
+- **Blame.** The wire's traffic is blamed for the time in which a late offer had a mailbox, or its sender had none free. From a refusal until that message's next accepted offer, any time with a mailbox free is listed as `no retry after a refusal, though a mailbox was free`. A frame counts once if any part of it is blamed.
 
 ## Writing a controller
 A controller reads lines on standard input and writes lines on standard output. Its standard error is passed through. TIME is in microseconds from the start, and HEX is the payload, which is left out if it's empty.

@@ -8,9 +8,9 @@ MISSED torque: offered at 35.000 ms, delivered after 8.560 ms, deadline 5.000 ms
     1.080 ms  sending torque itself (2 frames)
     overwritten 1 time
 MISSED torque: offered at 65.000 ms, delivered after 16.680 ms, deadline 5.000 ms
-   10.960 ms  blocked by log_block (11 frames)
-    4.320 ms  outranked by wheel_speed (4 frames)
-    0.800 ms  idle wire, with no retry after a refusal
+    7.720 ms  no retry after a refusal, though a mailbox was free
+    6.400 ms  blocked by log_block (9 frames)
+    1.960 ms  outranked by wheel_speed (3 frames)
     0.600 ms  sending torque itself (1 frame)
     refused 3 times, first when engine's mailboxes held 3 log_block
 
@@ -21,6 +21,6 @@ torque             30       20         16            1        3        0   5.000
 log_request        80        1          1            0        0        0  20.000 ms     2.200 ms       0
 log_block          90       36         12            0       24        0  50.000 ms     5.200 ms       0
 
-torque was crowded out by log_block (10.960 ms), skid (9.120 ms), wheel_speed (7.560 ms)
+torque was crowded out by skid (9.120 ms), log_block (6.400 ms), wheel_speed (5.200 ms)
 
 3 deadlines missed in 100.000 ms. The wire was busy 53.8% of the time.

@@ -1,24 +1,34 @@
 // The wire and the mailboxes, on a simulated clock. Nothing here can see the real one.
 import ./delays { Delay, Holder }
-import ./meter { Meter }
+import ./meter { Meter, Transmission }
 import ./network { ControllerId, MailboxCount, MessageId, Network, Timing }
 import ./outbox { Outbox, Payload, Room, Verdict }
 
 pub data Offer { message: MessageId, payload: Payload }
 pub data Event { at: Int, message: MessageId, kind: EventKind, payload: Payload }
 pub type EventKind = offered(Verdict) | started | delivered(Delay)
-pub data Transmission { message: MessageId, ends: Int }
+
+// A controller's mailboxes.
+data Sender {
+  mailboxes: MailboxCount,
+  held: Int = 0,
+  meter: Meter,  // This is shown the wire's traffic only while all of them are held.
+}
+
+fn Sender.is_full(self) -> Bool { @held == @mailboxes }
 
 // Times are in microseconds since the run began.
 pub type Bus {
   timing: Timing,
-  mailboxes: List<MailboxCount>,        // There's a count for each controller,
+  senders: List<Sender>,                // There's a sender for each controller,
   pub readonly outboxes: List<Outbox>,  // and an outbox for each message.
-  pub readonly meter: Frozen<Meter>,    // The waits that begin at one tick share a reading.
+  pub readonly meter: Meter,            // This is shown all of the wire's traffic.
   wire: Transmission? = none,
 }
   // No controller holds more offers than it has mailboxes.
-  claim every controller, limit in @mailboxes { held_by(@outboxes, controller) <= limit }
+  claim every id, sender in @senders {
+    sender.held == held_by(@outboxes, id) and sender.held <= sender.mailboxes
+  }
   // The wire carries one message at a time.
   claim every id, outbox in @outboxes {
     (outbox.on_wire is not none) == (@wire is some(current) and current.message == id)
@@ -46,14 +56,21 @@ spec fn is_quiet(outboxes: [Outbox]) -> Bool {
 }
 
 pub fn Bus.new(network: Network) -> Bus {
-  claim every id, controller in network.controllers { result.mailboxes[id] == controller.mailboxes }
+  claim every id, controller in network.controllers {
+    result.senders[id].mailboxes == controller.mailboxes
+  }
+
   claim every id, message in network.messages { result.outboxes[id].message == message }
 
+  meter = Meter(network.messages.size)
   Bus {
     timing: network.timing,
-    mailboxes: network.controllers.map(controller => controller.mailboxes),
+    senders: network.controllers.map(controller => Sender {
+      mailboxes: controller.mailboxes,
+      meter,
+    }),
     outboxes: network.messages.map(message => Outbox(message)),
-    meter: Frozen.of(Meter(network.messages.size)),
+    meter,
   }
 }
 
@@ -75,22 +92,22 @@ pub fn Bus.offer(edit self, offer: Offer) -> Event uses nothing {
   // An offer is refused only if its sender's mailboxes are all full. Otherwise it's now waiting.
   claim if result.kind is :offered(:refused) {
     sender = @outboxes[offer.message].message.sender
-    held_by(@outboxes, sender) == @mailboxes[sender]
+    held_by(@outboxes, sender) == @senders[sender].mailboxes
   } else {
     @outboxes[offer.message].queue.last()?.payload == offer.payload
   }
 
-  room = @room(@outboxes[offer.message].message.sender)
-  verdict = @outboxes[offer.message].offer(offer.payload, room, @meter)
+  sender = @outboxes[offer.message].message.sender
+  room = @room(sender)
+  verdict = @outboxes[offer.message].offer(offer.payload, room, @meter, @senders[sender].meter)
+  if verdict is :accepted { @senders[sender].held += 1 }
   Event { at: @meter.now, message: offer.message, kind: :offered(verdict), payload: offer.payload }
 }
 
 fn Bus.room(self, controller: ControllerId) -> Room {
-  claim (result is :free) == (held_by(@outboxes, controller) < @mailboxes[controller])
+  claim (result is :free) == (held_by(@outboxes, controller) < @senders[controller].mailboxes)
 
-  held =
-    @outboxes.sum(outbox => if outbox.message.sender == controller { outbox.waiting() } else { 0 })
-  if held < @mailboxes[controller] { return :free }
+  if not @senders[controller].is_full() { return :free }
 
   var holders = List<Holder>()
   for id, outbox in @outboxes {
@@ -156,9 +173,21 @@ pub fn Bus.step(edit self, until: Int) -> Event? uses nothing {
     return @start(winner)
   }
 
-  carrying = @wire?.message
-  @meter.edit_value(meter => meter.advance(until, carrying))
+  advance_meters(edit @meter, edit @senders, until, @wire)
   none
+}
+
+fn advance_meters(edit meter: Meter, edit senders: [Sender], to: Int, wire: Transmission?) {
+  meter.advance(to, wire)
+  for edit sender in senders {
+    sender.meter.advance(to, if sender.is_full() { wire } else { none })
+  }
+}
+
+// The delays so far of this message's waits that haven't ended, oldest first.
+pub fn Bus.open_delays(self, message: MessageId) -> List<Delay> {
+  outbox = @outboxes[message]
+  outbox.open_delays(@meter, @senders[outbox.message.sender].meter)
 }
 
 fn Bus.most_urgent(self) -> MessageId? {
@@ -181,7 +210,6 @@ fn Bus.start(edit self, message: MessageId) -> Event {
   require @wire is none
 
   payload = @outboxes[message].start_sending()
-  @meter.edit_value(meter => meter.count_start(message))
   @wire = Transmission { message, ends: @meter.now + @timing.wire_time(payload.size) }
   Event { at: @meter.now, message, kind: :started, payload }
 }
@@ -189,12 +217,9 @@ fn Bus.start(edit self, message: MessageId) -> Event {
 fn Bus.finish(edit self, current: Transmission) -> Event {
   require @wire == current
 
-  @meter.edit_value(meter => {
-    meter.advance(current.ends, current.message)
-    meter.count_finish(current.message)
-  })
-
+  advance_meters(edit @meter, edit @senders, current.ends, current)
   @wire = none
+  @senders[@outboxes[current.message].message.sender].held -= 1
   (payload, delay) = @outboxes[current.message].finish_sending(@meter)
   Event { at: @meter.now, message: current.message, kind: :delivered(delay), payload }
 }

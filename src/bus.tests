@@ -85,7 +85,7 @@ test "overwriting a starved message doesn't hide its delay" {
   expect delay.since == 0 and delay.length == 5400
   shares: List<Share> = [Share { time: 5000, frames: 5 }, Share { time: 400, frames: 1 }, Share {}]
   expect delay.miss
-    == Miss { losses: Losses { overwritten: 5 }, traffic: Traffic { idle: 0, shares } }
+    == Miss { losses: Losses { overwritten: 5 }, traffic: Traffic { unblamed: 0, shares } }
 }
 
 test "a refused offer is late unless it's retried in time" {
@@ -101,9 +101,11 @@ test "a refused offer is late unless it's retried in time" {
   _ = bus.deliveries(1000)
   miss = Miss {
     losses: Losses { refused: 1, holders: [Holder { message: block, mailboxes: 2 }] },
-    traffic: Traffic { idle: 200, shares: [Share {}, Share {}, Share { time: 800, frames: 2 }] },
+    traffic: Traffic {
+      unblamed: 600,
+      shares: [Share {}, Share {}, Share { time: 400, frames: 1 }],
+    },
   }
 
-  expect bus.outboxes[speed].open_delays(bus.meter)
-    == [Delay { since: 0, length: 1000, is_delivered: false, miss }]
+  expect bus.open_delays(speed) == [Delay { since: 0, length: 1000, is_delivered: false, miss }]
 }

@@ -14,15 +14,35 @@ pub data Losses {
 
 // A wait begins with an offer and ends with a delivery. If the offer is overwritten or refused, the
 // next one takes over its wait. Otherwise a starved message that's offered often would look prompt.
-pub data Wait { start: Frozen<Meter>, losses: Losses = Losses {} }
+//
+// While it has a mailbox, it reads the wire's meter. Until then it reads its sender's, which is
+// shown traffic only while all of the sender's mailboxes are full.
+pub type Wait {
+  pub readonly since: Int,
+  pub losses: Losses = Losses {},
+  start: Meter,                     // Its first reading of the meter that it reads now.
+  before_mailbox: Traffic? = none,  // What it read on its sender's meter, once it has left that.
+}
+  claim @start.now == @since + (if @before_mailbox is some(part) { part.total() } else { 0 })
 
 pub data Miss { losses: Losses, traffic: Traffic }
 
 // If the message hasn't been delivered, its real delay is more than `length`.
 pub data Delay { since: Int, length: Int, is_delivered: Bool, miss: Miss? }
 
+pub fn Wait.new(meter: Meter) -> Wait { Wait { since: meter.now, start: meter } }
+
+// No frame is counted on both meters. A mailbox comes free only as a frame ends, so a sender that
+// has one free now hasn't been full during this frame.
+pub fn Wait.enter_mailbox(edit self, meter: Meter, sender_meter: Meter) {
+  require @before_mailbox is none and sender_meter.now == meter.now
+
+  @before_mailbox = sender_meter.traffic_since(@start)
+  @start = meter
+}
+
 pub fn Wait.measure(self, meter: Meter, deadline: Span, is_delivered: Bool) -> Delay {
-  claim result.since == @start.now and result.since + result.length == meter.now
+  claim result.since == @since and result.since + result.length == meter.now
 
   // A late message is a miss, and one that met its deadline, or still could, isn't.
   claim if result.length > deadline { result.miss is not none }
@@ -32,16 +52,18 @@ pub fn Wait.measure(self, meter: Meter, deadline: Span, is_delivered: Bool) -> D
   // The traffic accounts for every microsecond of the delay.
   claim if result.miss is some(miss) { miss.traffic.total() == result.length }
 
-  length = meter.now - @start.now
+  length = meter.now - @since
   is_late = if is_delivered { length > deadline } else { length >= deadline }
   Delay {
-    since: @start.now,
+    since: @since,
     length,
     is_delivered,
-    miss: if is_late {
-      Miss { losses: @losses, traffic: meter.traffic_since(@start) }
-    } else {
-      none
-    },
+    miss: if is_late { Miss { losses: @losses, traffic: @traffic(meter) } } else { none },
   }
+}
+
+fn Wait.traffic(self, meter: Meter) -> Traffic {
+  var traffic = meter.traffic_since(@start)
+  if @before_mailbox is some(part) { traffic.add(part) }
+  traffic
 }

@@ -29,8 +29,8 @@ pub fn Findings.observe(edit self, events: [Event]) -> Text {
 // message that never got the wire would otherwise have no delay at all.
 pub fn Findings.conclude(edit self, bus: Bus) -> Text {
   var text = ""
-  for id, outbox in bus.outboxes {
-    for delay in outbox.open_delays(bus.meter) { text.add(@add(id, delay)) }
+  for id in 0..bus.outboxes.size {
+    for delay in bus.open_delays(id) { text.add(@add(id, delay)) }
   }
 
   if @detail.shows_events or (@detail.shows_misses and @missed() > 0) { text.add("\n") }

@@ -108,8 +108,7 @@ test "a missed deadline is explained, and exits with 1" {
           1.200 ms  sending brake itself (1 frame)
           0.200 ms  blocked by block (1 frame)
       MISSED speed: offered at 1.000 ms, still undelivered after 2.000 ms, deadline 1.000 ms
-          1.200 ms  outranked by brake (1 frame)
-          0.600 ms  idle wire, with no retry after a refusal
+          1.800 ms  no retry after a refusal, though a mailbox was free
           0.200 ms  blocked by block (1 frame)
           refused 1 time, first when rear's mailboxes held 1 block
 
@@ -121,7 +120,7 @@ test "a missed deadline is explained, and exits with 1" {
       block           3        1          1            0        0        0  2.000 ms     1.200 ms       0
 
       brake was crowded out by block (0.200 ms)
-      speed was crowded out by brake (1.200 ms), block (0.200 ms)
+      speed was crowded out by block (0.200 ms)
 
       2 deadlines missed in 3.000 ms. The wire was busy 80.0% of the time.
 

@@ -1,32 +1,62 @@
-// The simulated clock, with running totals of how the wire has spent its time. The traffic in any
-// period is the difference between two readings, so a long run needs no history.
+// The simulated clock, with running totals of the traffic that it has been shown. The traffic in
+// any period is the difference between two readings, so a long run needs no history.
 import ./network { MessageId }
 
-data Usage { time: Int = 0, started: Int = 0, finished: Int = 0 }
+pub data Transmission { message: MessageId, ends: Int }
 
-pub type Meter { pub readonly now: Int = 0, pub readonly idle: Int = 0, usage: List<Usage> }
+data Usage { time: Int = 0, finished: Int = 0 }
+
+pub type Meter {
+  pub readonly now: Int = 0,
+  pub readonly idle: Int = 0,     // The time in which it was shown no traffic.
+  usage: Frozen<List<Usage>>,     // Readings share this until there's more traffic.
+  unfinished: MessageId? = none,  // The frame of the latest microsecond, unless it ended then.
+}
   claim @now == @idle + @usage.sum(used => used.time)
 
 // One message's part of a period. A frame counts even if only some of it was in the period.
 pub data Share { time: Int = 0, frames: Int = 0 }
 
-// What the wire did in a period. There's a share for each message.
-pub data Traffic { idle: Int, shares: List<Share> }
+// What a period is put down to. There's a share for each message.
+pub data Traffic { unblamed: Int, shares: List<Share> }
 
-pub spec fn Traffic.total(self) -> Int { @idle + @shares.sum(share => share.time) }
+pub spec fn Traffic.total(self) -> Int { @unblamed + @shares.sum(share => share.time) }
 
-pub fn Meter.new(message_count: Size) -> Meter {
-  Meter { usage: List.filled(message_count, Usage {}) }
+// Adds a period that has no frame in common with this one.
+pub fn Traffic.add(edit self, other: Traffic) {
+  require other.shares.size == @shares.size
+
+  claim @total() == (old self).total() + other.total()
+
+  @unblamed += other.unblamed
+  for id, share in other.shares {
+    @shares[id].time += share.time
+    @shares[id].frames += share.frames
+  }
 }
 
-pub fn Meter.count_start(edit self, message: MessageId) { @usage[message].started += 1 }
-pub fn Meter.count_finish(edit self, message: MessageId) { @usage[message].finished += 1 }
+pub fn Meter.new(message_count: Size) -> Meter {
+  Meter { usage: Frozen.of(List.filled(message_count, Usage {})) }
+}
 
-pub fn Meter.advance(edit self, to: Int, carrying: MessageId?) {
+// A meter may join a frame partway, but then has to be shown the rest of it.
+pub fn Meter.advance(edit self, to: Int, shown: Transmission?) {
   require @now <= to
 
-  if carrying is some(message) { @usage[message].time += to - @now } else { @idle += to - @now }
+  if to == @now { return }
+  elapsed = to - @now
   @now = to
+  @unfinished = none
+  if shown is some(frame) {
+    @usage.edit_value(usage => {
+      usage[frame.message].time += elapsed
+      if to == frame.ends { usage[frame.message].finished += 1 }
+    })
+
+    if to < frame.ends { @unfinished = frame.message }
+  } else {
+    @idle += elapsed
+  }
 }
 
 pub fn Meter.traffic_since(self, earlier: Meter) -> Traffic {
@@ -34,24 +64,27 @@ pub fn Meter.traffic_since(self, earlier: Meter) -> Traffic {
 
   if earlier.usage.size != @usage.size { panic("both readings are from one meter") }
   var shares = List<Share>()
-  for id, used in @usage {
+  for id, used in @usage.value {
     before = earlier.usage[id]
-    shares.push(Share { time: used.time - before.time, frames: used.started - before.finished })
+    shares.push(Share { time: used.time - before.time, frames: used.finished - before.finished })
   }
 
-  Traffic { idle: @idle - earlier.idle, shares }
+  if earlier.now < @now and @unfinished is some(id) { shares[id].frames += 1 }
+  Traffic { unblamed: @idle - earlier.idle, shares }
 }
 
 test "a period has the parts of the frames at its edges" {
   var meter = Meter(2)
-  meter.count_start(0)
-  meter.advance(30, 0)
+  first = Transmission { message: 0, ends: 100 }
+  meter.advance(30, first)
   earlier = copy meter
-  meter.advance(100, 0)
-  meter.count_finish(0)
+  meter.advance(100, first)
   meter.advance(150, none)
-  meter.count_start(1)
-  meter.advance(160, 1)
-  expect meter.traffic_since(earlier)
-    == Traffic { idle: 50, shares: [Share { time: 70, frames: 1 }, Share { time: 10, frames: 1 }] }
+  meter.advance(160, Transmission { message: 1, ends: 200 })
+  expect meter.traffic_since(earlier) == Traffic {
+    unblamed: 50,
+    shares: [Share { time: 70, frames: 1 }, Share { time: 10, frames: 1 }],
+  }
+
+  expect meter.traffic_since(meter) == Traffic { unblamed: 0, shares: [Share {}, Share {}] }
 }

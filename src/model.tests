@@ -90,7 +90,7 @@ fn Model.waits(self, message: Int) -> List<List<Entry>> {
 // free.
 fn Model.blame(self, wait: [Entry]) -> Traffic {
   sender = @network.messages[wait[0].message].sender
-  var traffic = Traffic { idle: 0, shares: List.filled(@network.messages.size, Share {}) }
+  var traffic = Traffic { unblamed: 0, shares: List.filled(@network.messages.size, Share {}) }
   var frames = Set<Int>()
   for time in wait[0].at..@history.size {
     has_mailbox = wait.any(entry => entry.at <= time and entry.fate is not :refused)
@@ -100,7 +100,7 @@ fn Model.blame(self, wait: [Entry]) -> Traffic {
       share.time += 1
       if frames.add(frame) { share.frames += 1 }
     } else {
-      traffic.idle += 1
+      traffic.unblamed += 1
     }
   }
 
@@ -161,8 +161,8 @@ test "the bus agrees with the model" (kinds: [Kind; 4], mailboxes: [Few; 2], ste
     }
 
     // A run can end after any step.
-    for id, outbox in bus.outboxes {
-      expect outbox.open_delays(bus.meter).map(delay => (delay.since, delay.miss?.traffic))
+    for id in 0..bus.outboxes.size {
+      expect bus.open_delays(id).map(delay => (delay.since, delay.miss?.traffic))
         == model.open_delays(id)
     }
   }

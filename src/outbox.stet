@@ -41,10 +41,18 @@ pub fn Outbox.waiting(self) -> Int {
 
 // When the oldest wait began, among those that haven't reached the wire.
 pub spec fn Outbox.waiting_since(self) -> Int? {
-  if @queue.size > 0 { @queue[0].wait.start.now } else { @refused_wait?.start.now }
+  if @queue.size > 0 { @queue[0].wait.since } else { @refused_wait?.since }
 }
 
-pub fn Outbox.offer(edit self, take payload: Payload, room: Room, meter: Frozen<Meter>) -> Verdict {
+pub fn Outbox.offer(
+  edit self,
+  take payload: Payload,
+  room: Room,
+  meter: Meter,
+  sender_meter: Meter,
+) -> Verdict {
+  require sender_meter.now == meter.now
+
   claim @counts.offered == old @counts.offered + 1
   claim @counts.overwritten == old @counts.overwritten + (if result is :overwrote { 1 } else { 0 })
   claim @counts.refused == old @counts.refused + (if result is :refused { 1 } else { 0 })
@@ -61,8 +69,8 @@ pub fn Outbox.offer(edit self, take payload: Payload, room: Room, meter: Frozen<
     return :overwrote
   }
 
-  var wait = @refused_wait.take() else Wait { start: meter }
   if room is :full(holders) {
+    var wait = @refused_wait.take() else Wait(sender_meter)
     if wait.losses.refused == 0 { wait.losses.holders = holders }
     wait.losses.refused += 1
     @refused_wait = wait
@@ -70,7 +78,8 @@ pub fn Outbox.offer(edit self, take payload: Payload, room: Room, meter: Frozen<
     return :refused
   }
 
-  @queue.push_back(Pending { payload, wait })
+  if edit @refused_wait is some(wait) { wait.enter_mailbox(meter, sender_meter) }
+  @queue.push_back(Pending { payload, wait: @refused_wait.take() else Wait(meter) })
   :accepted
 }
 
@@ -90,10 +99,20 @@ pub fn Outbox.finish_sending(edit self, meter: Meter) -> (Payload, Delay) {
 }
 
 // The delays so far of the waits that haven't ended, oldest first.
-pub fn Outbox.open_delays(self, meter: Meter) -> List<Delay> {
-  var waits = List<Wait>()
-  if @on_wire is some(pending) { waits.push(pending.wait) }
-  for pending in @queue { waits.push(pending.wait) }
-  if @refused_wait is some(wait) { waits.push(wait) }
-  waits.map(wait => wait.measure(meter, @message.deadline, is_delivered: false))
+pub fn Outbox.open_delays(self, meter: Meter, sender_meter: Meter) -> List<Delay> {
+  deadline = @message.deadline
+  var delays = List<Delay>()
+  if @on_wire is some(sent) {
+    delays.push(sent.wait.measure(meter, deadline, is_delivered: false))
+  }
+
+  for pending in @queue {
+    delays.push(pending.wait.measure(meter, deadline, is_delivered: false))
+  }
+
+  if @refused_wait is some(wait) {
+    delays.push(wait.measure(sender_meter, deadline, is_delivered: false))
+  }
+
+  delays
 }

@@ -1,7 +1,7 @@
 import ./samples
 
 fn Outbox.put(edit self, payload: Payload, has_room: Bool) -> Verdict {
-  @offer(payload, if has_room { :free } else { :full([]) }, Frozen.of(Meter(1)))
+  @offer(payload, if has_room { :free } else { :full([]) }, Meter(1), Meter(1))
 }
 
 fn Outbox.finish(edit self) -> Payload { @finish_sending(Meter(1)).0 }

@@ -21,7 +21,7 @@ pub fn trace_line(network: Network, event: Event) -> Text {
   "{ms(event.at).pad_start(12)}  {verb.pad_end(9)}  {network.messages[event.message].name}{payload}\n"
 }
 
-// Says how late a message was, and what the wire was doing meanwhile.
+// Says how late a message was, and what held it up.
 pub fn explain_miss(network: Network, id: MessageId, delay: Delay, miss: Miss) -> Text {
   message = network.messages[id]
   outcome: Str = if delay.is_delivered { "delivered" } else { "still undelivered" }
@@ -58,9 +58,9 @@ fn causes(network: Network, late: Message, traffic: Traffic) -> List<(Int, Text)
     )
   }
 
-  // The wire is never idle while a message is in a mailbox.
-  if traffic.idle > 0 {
-    parts.push((traffic.idle, "idle wire, with no retry after a refusal"))
+  // The wire is never idle while a mailbox is in use, so there's no other kind of unblamed time.
+  if traffic.unblamed > 0 {
+    parts.push((traffic.unblamed, "no retry after a refusal, though a mailbox was free"))
   }
 
   parts.sort_by(((time, _)) => -time)

@@ -10,7 +10,7 @@ test "a miss lists every cause, longest first" {
       holders: [Holder { message: block, mailboxes: 2 }],
     },
     traffic: Traffic {
-      idle: 50,
+      unblamed: 50,
       shares: [
         Share { time: 900, frames: 2 },
         Share { time: 100, frames: 1 },
@@ -25,7 +25,7 @@ test "a miss lists every cause, longest first" {
         2.400 ms  blocked by block (3 frames)
         0.900 ms  outranked by brake (2 frames)
         0.100 ms  sending speed itself (1 frame)
-        0.050 ms  idle wire, with no retry after a refusal
+        0.050 ms  no retry after a refusal, though a mailbox was free
         overwritten 1 time
         refused 3 times, first when rear's mailboxes held 2 block
 

@@ -16,7 +16,7 @@ data Worst { length: Int, is_open: Bool }
 pub type Record {
   worst: Worst? = none,
   pub readonly missed: Int = 0,
-  rivals: Map<MessageId, Int> = Map(),  // Each other message's time on the wire during its misses.
+  rivals: Map<MessageId, Int> = Map(),  // The time that its misses blame on each other message.
 }
 
 pub fn Record.new() -> Record { Record {} }

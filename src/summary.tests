@@ -16,7 +16,7 @@ test "the worst delay is the longest, and an open wait wins a tie" {
 test "rivals are added up over the misses, and the largest are named" {
   bus = Bus(samples.network_of(List.filled_by(6, id => samples.message("m{id}", id, 0))))
   shares = [900, 100, 300, 0, 200, 300].map(time => Share { time, frames: 1 })
-  miss = Miss { losses: Losses {}, traffic: Traffic { idle: 0, shares } }
+  miss = Miss { losses: Losses {}, traffic: Traffic { unblamed: 0, shares } }
   var record = Record()
   for _ in 0..2 {
     record.add(0, Delay { since: 0, length: 1800, is_delivered: true, miss })
