@@ -79,6 +79,7 @@ These are proved of the simulated bus:
 - Every offer that reaches the bus is counted once, as delivered, overwritten, refused or waiting.
 - No controller holds more offers than it has mailboxes, and none is refused while it has a free one.
 - Overwriting or refusing an offer doesn't restart the clock of that message's oldest wait.
-- A measured delay is a miss if it's over its deadline, and not if it's under. A miss's traffic adds up to exactly its delay.
+- A measured delay is a miss if it's over its deadline, and not if it's under. The parts of a miss add up to exactly its delay.
+- A miss blames each message for exactly the time that it was on the wire while the late offer had a mailbox or its sender had none free. The wire is never idle in that time.
 
-The rest is only tested. That includes which message each part of a delay is put down to, which is compared with a slow model, and reading the bus file, the lines to and from controllers, and the printed report. Tests with real processes check that random pauses and the number of cores don't change a byte of the report, and that no child outlives the run.
+The rest is only tested. That includes the number of frames in each part of a miss, which is compared with a slow model, and reading the bus file, the lines to and from controllers, and the printed report with its "crowded out by" totals. Tests with real processes check that random pauses and the number of cores don't change a byte of the report, and that no child outlives the run.

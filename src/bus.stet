@@ -29,6 +29,8 @@ pub type Bus {
   claim every id, sender in @senders {
     sender.held == held_by(@outboxes, id) and sender.held <= sender.mailboxes
   }
+  // All the meters keep the same time.
+  claim every sender in @senders { sender.meter.now == @meter.now }
   // The wire carries one message at a time.
   claim every id, outbox in @outboxes {
     (outbox.on_wire is not none) == (@wire is some(current) and current.message == id)
@@ -55,12 +57,37 @@ spec fn is_quiet(outboxes: [Outbox]) -> Bool {
   every outbox in outboxes { outbox.queue.size == 0 }
 }
 
+// The time so far that's blamed on `rival` by one of a message's waits. The oldest is at position
+// 0, and one that hasn't begun blames nothing.
+spec fn Bus.blame(self, id: Int, position: Int, rival: Int) -> Int {
+  outbox = @outboxes.get(id) else return 0
+  if position == 0 and outbox.on_wire is some(sent) { return sent.wait.blame(@meter, rival) }
+
+  place = position - (if outbox.on_wire is none { 0 } else { 1 })
+  if 0 <= place < outbox.queue.size { return outbox.queue[place].wait.blame(@meter, rival) }
+  if place != outbox.queue.size { return 0 }
+
+  wait = outbox.refused_wait else return 0
+  sender = @senders.get(outbox.message.sender) else return 0
+  wait.blame(sender.meter, rival)
+}
+
+// Whether that wait has a mailbox, or its sender has none free.
+spec fn Bus.is_held_up(self, outbox: Outbox, position: Int) -> Bool {
+  in_mailboxes = outbox.queue.size + (if outbox.on_wire is none { 0 } else { 1 })
+  sender = outbox.message.sender
+  is_refused = position == in_mailboxes and outbox.refused_wait is not none
+  position < in_mailboxes
+    or (is_refused and @senders.get(sender)?.mailboxes == held_by(@outboxes, sender))
+}
+
 pub fn Bus.new(network: Network) -> Bus {
   claim every id, controller in network.controllers {
     result.senders[id].mailboxes == controller.mailboxes
   }
 
   claim every id, message in network.messages { result.outboxes[id].message == message }
+  claim every id: Size, position: Size, rival: Size { result.blame(id, position, rival) == 0 }
 
   meter = Meter(network.messages.size)
   Bus {
@@ -95,6 +122,11 @@ pub fn Bus.offer(edit self, offer: Offer) -> Event uses nothing {
     held_by(@outboxes, sender) == @senders[sender].mailboxes
   } else {
     @outboxes[offer.message].queue.last()?.payload == offer.payload
+  }
+
+  // A new wait begins with no blame, and one that's taken over keeps what it had.
+  claim every id: Size, position: Size, rival: Size {
+    @blame(id, position, rival) == (old self).blame(id, position, rival)
   }
 
   sender = @outboxes[offer.message].message.sender
@@ -167,6 +199,32 @@ pub fn Bus.step(edit self, until: Int) -> Event? uses nothing {
     }
   }
 
+  // Traffic is blamed for exactly the time in which a wait has a mailbox or its sender has none
+  // free.
+  claim every id, outbox in old @outboxes {
+    every position: Size, rival: Size {
+      is_to_blame = (old @wire)?.message == rival and (old self).is_held_up(outbox, position)
+      blame = (old self).blame(id, position, rival)
+        + (if is_to_blame { @meter.now - old @meter.now } else { 0 })
+      if result is some(event) and event.message == id and event.kind is :delivered(delay) {
+        if position > 0 {
+          @blame(id, position - 1, rival) == blame
+        } else {
+          if delay.miss is some(miss) { miss.traffic.time_of(rival) == blame }
+        }
+      } else {
+        @blame(id, position, rival) == blame
+      }
+    }
+  }
+
+  // The wire is never idle in that time, so all that goes unblamed is the lack of a retry.
+  claim if old @wire is none and old @meter.now < @meter.now {
+    every outbox in @outboxes {
+      every position: Size { not @is_held_up(outbox, position) }
+    }
+  }
+
   if @wire is some(current) {
     if current.ends <= until { return @finish(current) }
   } else if @meter.now < until and @most_urgent() is some(winner) {
@@ -186,6 +244,14 @@ fn advance_meters(edit meter: Meter, edit senders: [Sender], to: Int, wire: Tran
 
 // The delays so far of this message's waits that haven't ended, oldest first.
 pub fn Bus.open_delays(self, message: MessageId) -> List<Delay> {
+  claim every position, delay in result {
+    if delay.miss is some(miss) {
+      every rival: Size {
+        miss.traffic.time_of(rival) == @blame(message, position, rival)
+      }
+    }
+  }
+
   outbox = @outboxes[message]
   outbox.open_delays(@meter, @senders[outbox.message.sender].meter)
 }

@@ -30,6 +30,12 @@ pub data Miss { losses: Losses, traffic: Traffic }
 // If the message hasn't been delivered, its real delay is more than `length`.
 pub data Delay { since: Int, length: Int, is_delivered: Bool, miss: Miss? }
 
+// The time so far that's blamed on `rival`, given the meter that this wait reads now.
+pub spec fn Wait.blame(self, meter: Meter, rival: Int) -> Int {
+  earlier = if @before_mailbox is some(part) { part.time_of(rival) } else { 0 }
+  earlier + meter.time_of(rival) - @start.time_of(rival)
+}
+
 pub fn Wait.new(meter: Meter) -> Wait { Wait { since: meter.now, start: meter } }
 
 // No frame is counted on both meters. A mailbox comes free only as a frame ends, so a sender that
@@ -51,6 +57,9 @@ pub fn Wait.measure(self, meter: Meter, deadline: Span, is_delivered: Bool) -> D
 
   // The traffic accounts for every microsecond of the delay.
   claim if result.miss is some(miss) { miss.traffic.total() == result.length }
+  claim if result.miss is some(miss) {
+    every rival: Int { miss.traffic.time_of(rival) == @blame(meter, rival) }
+  }
 
   length = meter.now - @since
   is_late = if is_delivered { length > deadline } else { length >= deadline }

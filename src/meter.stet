@@ -21,12 +21,15 @@ pub data Share { time: Int = 0, frames: Int = 0 }
 pub data Traffic { unblamed: Int, shares: List<Share> }
 
 pub spec fn Traffic.total(self) -> Int { @unblamed + @shares.sum(share => share.time) }
+pub spec fn Traffic.time_of(self, id: Int) -> Int { @shares.get(id)?.time else 0 }
+pub spec fn Meter.time_of(self, id: Int) -> Int { @usage.get(id)?.time else 0 }
 
 // Adds a period that has no frame in common with this one.
 pub fn Traffic.add(edit self, other: Traffic) {
   require other.shares.size == @shares.size
 
   claim @total() == (old self).total() + other.total()
+  claim every id: Int { @time_of(id) == (old self).time_of(id) + other.time_of(id) }
 
   @unblamed += other.unblamed
   for id, share in other.shares {
@@ -42,6 +45,10 @@ pub fn Meter.new(message_count: Size) -> Meter {
 // A meter may join a frame partway, but then has to be shown the rest of it.
 pub fn Meter.advance(edit self, to: Int, shown: Transmission?) {
   require @now <= to
+
+  claim every id: Int {
+    @time_of(id) == (old self).time_of(id) + (if shown?.message == id { to - old @now } else { 0 })
+  }
 
   if to == @now { return }
   elapsed = to - @now
@@ -61,6 +68,7 @@ pub fn Meter.advance(edit self, to: Int, shown: Transmission?) {
 
 pub fn Meter.traffic_since(self, earlier: Meter) -> Traffic {
   claim result.total() == @now - earlier.now
+  claim every id: Int { result.time_of(id) == @time_of(id) - earlier.time_of(id) }
 
   if earlier.usage.size != @usage.size { panic("both readings are from one meter") }
   var shares = List<Share>()

@@ -18,7 +18,7 @@ pub type Outbox {
   pub readonly message: Message,
   pub readonly queue: Deque<Pending> = Deque(),  // The oldest is first.
   pub readonly on_wire: Pending? = none,
-  refused_wait: Wait? = none,  // The next offer that's accepted takes this over.
+  pub readonly refused_wait: Wait? = none,  // The next offer that's accepted takes this over.
   pub readonly counts: Counts = Counts {},
 }
   // Every offer is counted exactly once.
@@ -60,6 +60,7 @@ pub fn Outbox.offer(
 
   // Whatever becomes of an offer, a clock is running for it, and none is restarted.
   claim @waiting_since() == ((old self).waiting_since() else meter.now)
+  claim if result is not :overwrote { (@refused_wait is not none) == (result is :refused) }
 
   @counts.offered += 1
   if not @message.is_queued and edit @queue.last() is some(stale) {
@@ -100,6 +101,8 @@ pub fn Outbox.finish_sending(edit self, meter: Meter) -> (Payload, Delay) {
 
 // The delays so far of the waits that haven't ended, oldest first.
 pub fn Outbox.open_delays(self, meter: Meter, sender_meter: Meter) -> List<Delay> {
+  claim result.size == @waiting() + (if @refused_wait is none { 0 } else { 1 })
+
   deadline = @message.deadline
   var delays = List<Delay>()
   if @on_wire is some(sent) {
