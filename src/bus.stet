@@ -87,6 +87,7 @@ pub fn Bus.new(network: Network) -> Bus {
   }
 
   claim every id, message in network.messages { result.outboxes[id].message == message }
+  claim every outbox in result.outboxes { outbox.payloads().size == 0 }
   claim every id: Size, position: Size, rival: Size { result.blame(id, position, rival) == 0 }
 
   meter = Meter(network.messages.size)
@@ -122,6 +123,21 @@ pub fn Bus.offer(edit self, offer: Offer) -> Event uses nothing {
     held_by(@outboxes, sender) == @senders[sender].mailboxes
   } else {
     @outboxes[offer.message].queue.last()?.payload == offer.payload
+  }
+
+  // Earlier offers keep their order and their payloads. Only the latest can be overwritten, and
+  // never if its message is queued.
+  claim every id, outbox in @outboxes {
+    earlier = (old @outboxes)[id].payloads()
+    if id != offer.message or result.kind is :offered(:refused) {
+      outbox.payloads() == earlier
+    } else if result.kind is :offered(:accepted) {
+      outbox.payloads() == earlier + [offer.payload]
+    } else {
+      not outbox.message.is_queued
+        and earlier.size > 0
+        and outbox.payloads() == earlier.with_item_at(earlier.size - 1, offer.payload)
+    }
   }
 
   // A new wait begins with no blame, and one that's taken over keeps what it had.
@@ -196,6 +212,16 @@ pub fn Bus.step(edit self, until: Int) -> Event? uses nothing {
         and sent?.payload == event.payload
         and @meter.now == current.ends
         and @wire is none
+    }
+  }
+
+  // A delivery carries its message's oldest payload. The others stay as they were, in order.
+  claim every id, outbox in @outboxes {
+    earlier = (old @outboxes)[id].payloads()
+    if result is some(event) and event.message == id and event.kind is :delivered(_) {
+      earlier == [event.payload] + outbox.payloads()
+    } else {
+      earlier == outbox.payloads()
     }
   }
 

@@ -44,6 +44,12 @@ pub spec fn Outbox.waiting_since(self) -> Int? {
   if @queue.size > 0 { @queue[0].wait.since } else { @refused_wait?.since }
 }
 
+// What the offers in mailboxes carry, oldest first.
+pub spec fn Outbox.payloads(self) -> [Payload] {
+  queued = @queue.items().map(pending => pending.payload)
+  if @on_wire is some(sent) { [sent.payload] + queued } else { queued }
+}
+
 pub fn Outbox.offer(
   edit self,
   take payload: Payload,
