@@ -31,6 +31,10 @@ pub type Bus {
   }
   // All the meters keep the same time.
   claim every sender in @senders { sender.meter.now == @meter.now }
+  // No wait begins in the future, so taking one over can't make an offer look more prompt.
+  claim every outbox in @outboxes {
+    every since in outbox.wait_starts() { since <= @meter.now }
+  }
   // The wire carries one message at a time.
   claim every id, outbox in @outboxes {
     (outbox.on_wire is not none) == (@wire is some(current) and current.message == id)
@@ -87,7 +91,10 @@ pub fn Bus.new(network: Network) -> Bus {
   }
 
   claim every id, message in network.messages { result.outboxes[id].message == message }
-  claim every outbox in result.outboxes { outbox.payloads().size == 0 }
+  claim every outbox in result.outboxes {
+    outbox.payloads().size == 0 and outbox.wait_starts().size == 0
+  }
+
   claim every id: Size, position: Size, rival: Size { result.blame(id, position, rival) == 0 }
 
   meter = Meter(network.messages.size)
@@ -137,6 +144,18 @@ pub fn Bus.offer(edit self, offer: Offer) -> Event uses nothing {
       not outbox.message.is_queued
         and earlier.size > 0
         and outbox.payloads() == earlier.with_item_at(earlier.size - 1, offer.payload)
+    }
+  }
+
+  // An offer begins a wait now, unless it takes over that of one which was overwritten or refused.
+  // No wait is ended or restarted.
+  claim every id, outbox in @outboxes {
+    before = (old @outboxes)[id]
+    takes_over = result.kind is :offered(:overwrote) or before.refused_wait is not none
+    if id == offer.message and not takes_over {
+      outbox.wait_starts() == before.wait_starts() + [@meter.now]
+    } else {
+      outbox.wait_starts() == before.wait_starts()
     }
   }
 
@@ -225,6 +244,20 @@ pub fn Bus.step(edit self, until: Int) -> Event? uses nothing {
     }
   }
 
+  // Only a delivery ends a wait, and it ends its message's oldest. Its delay runs from the start of
+  // that wait, and is a miss exactly if it's over that message's deadline.
+  claim every id, outbox in @outboxes {
+    earlier = (old @outboxes)[id].wait_starts()
+    if result is some(event) and event.message == id and event.kind is :delivered(delay) {
+      earlier == [delay.since] + outbox.wait_starts()
+        and delay.is_delivered
+        and delay.length == event.at - delay.since
+        and (delay.miss is not none) == (delay.length > outbox.message.deadline)
+    } else {
+      earlier == outbox.wait_starts()
+    }
+  }
+
   // Traffic is blamed for exactly the time in which a wait has a mailbox or its sender has none
   // free.
   claim every id, outbox in old @outboxes {
@@ -270,6 +303,15 @@ fn advance_meters(edit meter: Meter, edit senders: [Sender], to: Int, wire: Tran
 
 // The delays so far of this message's waits that haven't ended, oldest first.
 pub fn Bus.open_delays(self, message: MessageId) -> List<Delay> {
+  // Every open wait is reported, and is a miss exactly if it has reached its message's deadline.
+  claim result.size == @outboxes[message].wait_starts().size
+  claim every position, delay in result {
+    delay.since == @outboxes[message].wait_starts()[position]
+      and not delay.is_delivered
+      and delay.length == @meter.now - delay.since
+      and (delay.miss is not none) == (delay.length >= @outboxes[message].message.deadline)
+  }
+
   claim every position, delay in result {
     if delay.miss is some(miss) {
       every rival: Size {

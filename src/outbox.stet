@@ -28,6 +28,10 @@ pub type Outbox {
       + @counts.refused
       + @queue.size
       + (if @on_wire is none { 0 } else { 1 })
+  // Unless the message is queued, a stale payload is never left ahead of a later offer.
+  claim if not @message.is_queued {
+    @queue.size <= (if @refused_wait is none { 1 } else { 0 })
+  }
 
 pub fn Outbox.new(message: Message) -> Outbox { Outbox { message } }
 
@@ -42,6 +46,13 @@ pub fn Outbox.waiting(self) -> Int {
 // When the oldest wait began, among those that haven't reached the wire.
 pub spec fn Outbox.waiting_since(self) -> Int? {
   if @queue.size > 0 { @queue[0].wait.since } else { @refused_wait?.since }
+}
+
+// When each wait that hasn't ended began, oldest first.
+pub spec fn Outbox.wait_starts(self) -> [Int] {
+  queued = @queue.items().map(pending => pending.wait.since)
+  in_mailboxes = if @on_wire is some(sent) { [sent.wait.since] + queued } else { queued }
+  if @refused_wait is some(wait) { in_mailboxes + [wait.since] } else { in_mailboxes }
 }
 
 // What the offers in mailboxes carry, oldest first.
