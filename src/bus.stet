@@ -24,6 +24,7 @@ pub type Bus {
   pub readonly outboxes: List<Outbox>,  // and an outbox for each message.
   pub readonly meter: Meter,            // This is shown all of the wire's traffic.
   wire: Transmission? = none,
+  pub readonly history: ProofOnly<List<Event>> = proof_only([]),  // Every event so far.
 }
   // No controller holds more offers than it has mailboxes.
   claim every id, sender in @senders {
@@ -42,6 +43,26 @@ pub type Bus {
   claim if @wire is some(current) {
     current.message < @outboxes.size and @meter.now < current.ends
   }
+  // Each count is the number of times that it happened.
+  claim every id, outbox in @outboxes {
+    counts = outbox.counts
+    counts.offered == @history.count(event => event.message == id and event.kind is :offered(_))
+      and counts.delivered
+        == @history.count(event => event.message == id and event.kind is :delivered(_))
+      and counts.overwritten
+        == @history.count(event => event.message == id and event.kind is :offered(:overwrote))
+      and counts.refused
+        == @history.count(event => event.message == id and event.kind is :offered(:refused))
+  }
+
+// Whether the bus has this network's timing, mailboxes and messages.
+pub spec fn Bus.follows(self, network: Network) -> Bool {
+  @timing == network.timing
+    and @senders.size == network.controllers.size
+    and @outboxes.size == network.messages.size
+    and every id, sender in @senders { sender.mailboxes == network.controllers[id].mailboxes }
+    and every id, outbox in @outboxes { outbox.message == network.messages[id] }
+}
 
 spec fn held_by(outboxes: [Outbox], controller: Int) -> Int {
   outboxes.sum(outbox => if outbox.message.sender != controller {
@@ -65,15 +86,7 @@ spec fn is_quiet(outboxes: [Outbox]) -> Bool {
 // 0, and one that hasn't begun blames nothing.
 spec fn Bus.blame(self, id: Int, position: Int, rival: Int) -> Int {
   outbox = @outboxes.get(id) else return 0
-  if position == 0 and outbox.on_wire is some(sent) { return sent.wait.blame(@meter, rival) }
-
-  place = position - (if outbox.on_wire is none { 0 } else { 1 })
-  if 0 <= place < outbox.queue.size { return outbox.queue[place].wait.blame(@meter, rival) }
-  if place != outbox.queue.size { return 0 }
-
-  wait = outbox.refused_wait else return 0
-  sender = @senders.get(outbox.message.sender) else return 0
-  wait.blame(sender.meter, rival)
+  outbox.blame(position, rival, @meter, @senders.get(outbox.message.sender)?.meter)
 }
 
 // Whether that wait has a mailbox, or its sender has none free.
@@ -86,11 +99,7 @@ spec fn Bus.is_held_up(self, outbox: Outbox, position: Int) -> Bool {
 }
 
 pub fn Bus.new(network: Network) -> Bus {
-  claim every id, controller in network.controllers {
-    result.senders[id].mailboxes == controller.mailboxes
-  }
-
-  claim every id, message in network.messages { result.outboxes[id].message == message }
+  claim result.follows(network) and result.meter.now == 0 and result.history.size == 0
   claim every outbox in result.outboxes {
     outbox.payloads().size == 0 and outbox.wait_starts().size == 0
   }
@@ -114,6 +123,13 @@ pub fn Bus.new(network: Network) -> Bus {
 pub fn Bus.offer(edit self, offer: Offer) -> Event uses nothing {
   require offer.message < @outboxes.size
 
+  claim every network: Network {
+    if (old self).follows(network) { @follows(network) }
+  }
+
+  claim @history == old @history + [result]
+  claim result.kind is :offered(_) and result.at == @meter.now
+  claim result.message == offer.message and result.payload == offer.payload
   claim @wire == old @wire and @meter.now == old @meter.now
   claim @outboxes.size == old @outboxes.size
   claim every id, outbox in @outboxes {
@@ -168,7 +184,15 @@ pub fn Bus.offer(edit self, offer: Offer) -> Event uses nothing {
   room = @room(sender)
   verdict = @outboxes[offer.message].offer(offer.payload, room, @meter, @senders[sender].meter)
   if verdict is :accepted { @senders[sender].held += 1 }
-  Event { at: @meter.now, message: offer.message, kind: :offered(verdict), payload: offer.payload }
+  event = Event {
+    at: @meter.now,
+    message: offer.message,
+    kind: :offered(verdict),
+    payload: offer.payload,
+  }
+
+  @history = proof_only(@history + [event])
+  event
 }
 
 fn Bus.room(self, controller: ControllerId) -> Room {
@@ -193,6 +217,15 @@ pub fn Bus.step(edit self, until: Int) -> Event? uses nothing {
 
   claim old @meter.now <= @meter.now <= until
   claim if result is none { @meter.now == until }
+  claim every network: Network {
+    if (old self).follows(network) { @follows(network) }
+  }
+
+  claim if result is some(event) {
+    @history == old @history + [event] and event.kind is not :offered(_) and event.at == @meter.now
+  } else {
+    @history == old @history
+  }
 
   // Whenever the wire is free, the most urgent waiting message goes next, at once.
   claim if old @wire is none and old @meter.now < until and not is_quiet(old @outboxes) {
@@ -345,7 +378,9 @@ fn Bus.start(edit self, message: MessageId) -> Event {
 
   payload = @outboxes[message].start_sending()
   @wire = Transmission { message, ends: @meter.now + @timing.wire_time(payload.size) }
-  Event { at: @meter.now, message, kind: :started, payload }
+  event = Event { at: @meter.now, message, kind: :started, payload }
+  @history = proof_only(@history + [event])
+  event
 }
 
 fn Bus.finish(edit self, current: Transmission) -> Event {
@@ -355,5 +390,7 @@ fn Bus.finish(edit self, current: Transmission) -> Event {
   @wire = none
   @senders[@outboxes[current.message].message.sender].held -= 1
   (payload, delay) = @outboxes[current.message].finish_sending(@meter)
-  Event { at: @meter.now, message: current.message, kind: :delivered(delay), payload }
+  event = Event { at: @meter.now, message: current.message, kind: :delivered(delay), payload }
+  @history = proof_only(@history + [event])
+  event
 }

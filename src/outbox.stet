@@ -61,6 +61,25 @@ pub spec fn Outbox.payloads(self) -> [Payload] {
   if @on_wire is some(sent) { [sent.payload] + queued } else { queued }
 }
 
+// The time so far that the wait at this position blames on `rival`.
+pub spec fn Outbox.blame(
+  self,
+  position: Int,
+  rival: Int,
+  meter: Meter,
+  sender_meter: Meter?,
+) -> Int {
+  if position == 0 and @on_wire is some(sent) { return sent.wait.blame(meter, rival) }
+
+  place = position - (if @on_wire is none { 0 } else { 1 })
+  if 0 <= place < @queue.size { return @queue[place].wait.blame(meter, rival) }
+  if place != @queue.size { return 0 }
+
+  wait = @refused_wait else return 0
+  reading = sender_meter else return 0
+  wait.blame(reading, rival)
+}
+
 pub fn Outbox.offer(
   edit self,
   take payload: Payload,
@@ -78,6 +97,10 @@ pub fn Outbox.offer(
   // Whatever becomes of an offer, a clock is running for it, and none is restarted.
   claim @waiting_since() == ((old self).waiting_since() else meter.now)
   claim if result is not :overwrote { (@refused_wait is not none) == (result is :refused) }
+  claim every position: Size, rival: Size {
+    @blame(position, rival, meter, sender_meter)
+      == (old self).blame(position, rival, meter, sender_meter)
+  }
 
   @counts.offered += 1
   if not @message.is_queued and edit @queue.last() is some(stale) {
