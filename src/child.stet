@@ -5,7 +5,7 @@ import streams
 import tasks
 import ./bus { Offer }
 import ./network { ControllerId, Network }
-import ./protocol { Mistake, Vocabulary }
+import ./protocol { Line, Mistake, Vocabulary }
 
 // What's tolerated at each tick before a controller counts as stuck. Going over a limit ends the
 // run. It never skips the controller, since the computer's load would then decide who wins.
@@ -39,6 +39,13 @@ pub fn Fault.describe(self) -> Text {
 // How long a controller has to clean up, between SIGTERM and SIGKILL.
 pub const grace = 1s
 
+// A line of a controller's output, as the proofs remember it.
+type RawLine { bytes: List<u8> }
+
+fn RawLine.meaning(self, vocabulary: Vocabulary, now: Int) -> Line? {
+  vocabulary.parse(@bytes, now) catch _ { return none }
+}
+
 pub type Child {
   process: exec.Child,
   input: net.ConnId,
@@ -47,6 +54,23 @@ pub type Child {
   vocabulary: Vocabulary,
   patience: Patience,
   news: Text = "",  // The lines to send with the next tick.
+  lines_read: ProofOnly<List<RawLine>> = proof_only([]),
+  pub readonly latest_answer: ProofOnly<List<Offer>> = proof_only([]),
+}
+
+// Whether the lines that were read from position `first` on are just these offers, and then a
+// `done` or nothing.
+pub spec fn Child.wrote(self, offers: [Offer], first: Int, now: Int) -> Bool {
+  0 <= first
+    and first + offers.size <= @lines_read.size <= first + offers.size + 1
+    and every at in first..@lines_read.size {
+      line = @lines_read[at].meaning(@vocabulary, now)
+      if at - first < offers.size {
+        line == Line.offer(offers[at - first])
+      } else {
+        line == Line.done
+      }
+    }
 }
 
 pub fn Child.start(network: Network, id: ControllerId, folder: Path, patience: Patience) -> Child {
@@ -76,22 +100,33 @@ pub fn Child.tell(edit self, line: Str) { @news.add(line) }
 
 // Sends the news and the tick, and returns the controller's offers in the order it made them.
 pub fn Child.tick(edit self, now: Int) -> List<Offer> {
+  // A tick is only answered by a `done`, and no offer before that is dropped, repeated or moved.
+  claim if succeeds { @wrote(result, old @lines_read.size, now) }
+  claim if succeeds { @lines_read.size == old @lines_read.size + result.size + 1 }
+  claim @latest_answer == if succeeds { result } else { old @latest_answer }
+
   prompt = replace(edit @news, "") + protocol.tick_line(now)
   input = @input
-  tasks.limit_waits(@patience.timeout, () => {
+  offers = tasks.limit_waits(@patience.timeout, () => {
     // Writing first could deadlock with a controller that offers as it reads, once both pipes fill.
     (answer, _) = tasks.all(() => @read_answer(now), () => send(input, prompt))
     if not answer.has_done_line { fail @ending() }
     answer.offers
   })
+
+  @latest_answer = proof_only(offers)
+  offers
 }
 
 // Sends the last news and closes the input, and fails unless the controller then exits cleanly.
 // A controller may react to that news before it sees `stop`, so this can return offers too.
 pub fn Child.finish(edit self, now: Int) -> List<Offer> {
+  claim if succeeds { @wrote(result, old @lines_read.size, now) }
+  claim @latest_answer == if succeeds { result } else { old @latest_answer }
+
   prompt = replace(edit @news, "") + protocol.stop_line(now)
   input = @input
-  tasks.limit_waits(@patience.timeout, () => {
+  offers = tasks.limit_waits(@patience.timeout, () => {
     (answer, _) = tasks.all(
       () => @read_answer(now),
       () => {
@@ -105,6 +140,9 @@ pub fn Child.finish(edit self, now: Int) -> List<Offer> {
     if ending is not :exited(0) { fail ending }
     answer.offers
   })
+
+  @latest_answer = proof_only(offers)
+  offers
 }
 
 pub fn Child.terminate(self) { _ = exec.stop(@process, :term, grace) }
@@ -121,8 +159,13 @@ data Answer { offers: List<Offer>, has_done_line: Bool }
 
 // Reads up to a `done`, or else to the end of the output.
 fn Child.read_answer(edit self, now: Int) -> Answer {
+  claim if succeeds { @wrote(result.offers, old @lines_read.size, now) }
+
   var offers = List<Offer>()
   while @next_line() {
+    invariant @lines_read.size == old @lines_read.size + offers.size
+    invariant @wrote(offers, old @lines_read.size, now)
+
     line = @vocabulary.parse(@lines.line(), now) catch mistake {
       fail Fault.bad_line(@lines.line().utf8_lossy(), mistake)
     }
@@ -137,13 +180,19 @@ fn Child.read_answer(edit self, now: Int) -> Answer {
 
 // Returns false at the end of the controller's output.
 fn Child.next_line(edit self) -> Bool {
-  @output.next_line(edit @lines, allow_unfinished_line: true) catch e {
+  has_line = @output.next_line(edit @lines, allow_unfinished_line: true) catch e {
     match e.cause {
       :gone => false
       :long_line(..) => fail Fault.long_line
       else => fail Fault.no_answer
     }
   }
+
+  if has_line {
+    @lines_read = proof_only(@lines_read + [RawLine { bytes: @lines.line() }])
+  }
+
+  has_line
 }
 
 // Waits for a controller whose output has ended.

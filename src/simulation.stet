@@ -12,10 +12,30 @@ pub fn ControllerFailed.describe(self) -> Text { "{@name} {@fault.describe()}" }
 
 // A controller, with the outcome of the last thing that it was asked.
 type Node { name: Name, child: Child, offers: List<Offer> = [], fault: Fault? = none }
+  claim @offers == @child.latest_answer
 
 pub type Simulation { network: Network, pub readonly bus: Bus, nodes: List<Node> }
+  claim @bus.follows(@network) and @nodes.size == @network.controllers.size
+
+// Whether these events are the controllers' latest offers, each once, in the bus file's order and
+// then in the order that they were written.
+spec fn are_answers(events: [Event], nodes: [Node], now: Int) -> Bool {
+  offers = nodes.flat_map(node => node.offers)
+  events.size == offers.size and every at, event in events {
+    event.kind is :offered(_)
+      and event.at == now
+      and event.message == offers[at].message
+      and event.payload == offers[at].payload
+  }
+}
+
+spec fn offer_count(nodes: [Node]) -> Int { nodes.flat_map(node => node.offers).size }
 
 pub fn Simulation.start(network: Network, folder: Path, patience: Patience) -> Simulation {
+  claim if succeeds {
+    result.network == network and result.bus.meter.now == 0 and result.bus.history.size == 0
+  }
+
   var nodes = List<Node>()
   for id, controller in network.controllers {
     name = controller.name
@@ -33,13 +53,31 @@ pub fn Simulation.start(network: Network, folder: Path, patience: Patience) -> S
 pub fn Simulation.tick(edit self, end: Int) -> List<Event> {
   // A tick that some controller didn't answer leaves no mark on the bus.
   claim if fails { identical(@bus, old @bus) }
+  claim if succeeds { @bus.history == old @bus.history + result }
+  claim if succeeds {
+    @bus.meter.now == min(old @bus.meter.now + @network.timing.tick_us, end)
+  }
+
+  // The bus gets every offer of the tick before the wire moves, and no others.
+  // - That `ask_all` asks each controller once, and keeps their order, is only tested.
+  claim ask_all.calls.size == 1
+  claim before ask_all(nodes, _) { identical(nodes, old @nodes) }
+  claim before Child.tick(_, at) { at == old @bus.meter.now }
+  claim if succeeds { Child.tick.calls.size == @nodes.size }
+  claim if succeeds {
+    any ask_all(asked, _) returned _ {
+      count = offer_count(asked)
+      count <= result.size
+        and are_answers(result[..count], asked, old @bus.meter.now)
+        and every event in result[count..] { event.kind is not :offered(_) }
+    }
+  }
 
   now = @bus.meter.now
   ask_all(edit @nodes, (edit node) => node.offers = node.child.tick(now))
 
   var events = @take_offers()
-  until = min(now + @network.timing.tick_us, end)
-  while @bus.step(until) is some(event) { events.push(event) }
+  run_wire(edit @bus, min(now + @network.timing.tick_us, end), edit events)
   for event in events {
     protocol.announce(@network, event, (id, line) => @nodes[id].child.tell(line))
   }
@@ -47,15 +85,43 @@ pub fn Simulation.tick(edit self, end: Int) -> List<Event> {
   events
 }
 
+fn run_wire(edit bus: Bus, until: Int, edit events: List<Event>) {
+  claim every network: Network {
+    if (old bus).follows(network) { bus.follows(network) }
+  }
+
+  claim bus.meter.now == until and (old events).is_prefix_of(events)
+  claim bus.history == old bus.history + events[old events.size..]
+  claim every event in events[old events.size..] { event.kind is not :offered(_) }
+
+  while bus.step(until) is some(event) { events.push(event) }
+}
+
 // Tells the controllers that the run is over, and waits for them to exit. Any last offers are
 // counted, though the wire has no time left for them.
 pub fn Simulation.finish(edit self) -> List<Event> {
+  claim if fails { identical(@bus, old @bus) }
+  claim if succeeds { @bus.history == old @bus.history + result }
+  claim @bus.meter.now == old @bus.meter.now
+
+  // As in a tick, the bus gets every offer and no others.
+  claim ask_all.calls.size == 1
+  claim before ask_all(nodes, _) { identical(nodes, old @nodes) }
+  claim before Child.finish(_, at) { at == old @bus.meter.now }
+  claim if succeeds { Child.finish.calls.size == @nodes.size }
+  claim if succeeds {
+    any ask_all(asked, _) returned _ { are_answers(result, asked, @bus.meter.now) }
+  }
+
   now = @bus.meter.now
   ask_all(edit @nodes, (edit node) => node.offers = node.child.finish(now))
   @take_offers()
 }
 
 fn Simulation.take_offers(edit self) -> List<Event> {
+  claim @bus.history == old @bus.history + result and @bus.meter.now == old @bus.meter.now
+  claim are_answers(result, @nodes, @bus.meter.now)
+
   var events = List<Event>()
   for node in @nodes {
     for offer in node.offers { events.push(@bus.offer(offer)) }
@@ -72,6 +138,12 @@ pub fn Simulation.terminate(edit self) {
 // Waits for every controller even if one fails, so that the fault that's reported is the first in
 // the bus file's order and not the first to happen.
 fn ask_all(edit nodes: List<Node>, ask: concurrent fn(edit Node) fails Fault) {
+  claim if nodes.first_where(node => node.fault is not none) is some(first) {
+    fails ControllerFailed(failure) and failure.name == first.name and failure.fault == first.fault
+  } else {
+    succeeds
+  }
+
   tasks.each(edit nodes, (_, edit node) => ask(edit node) catch fault { node.fault = fault })
   for node in nodes {
     if node.fault is some(fault) { fail ControllerFailed { name: node.name, fault } }
