@@ -53,7 +53,7 @@ pub type Child {
   lines: streams.LineReader,
   vocabulary: Vocabulary,
   patience: Patience,
-  news: Text = "",  // The lines to send with the next tick.
+  pub readonly news: Text = "",  // The lines to send with the next tick.
   lines_read: ProofOnly<List<RawLine>> = proof_only([]),
   pub readonly latest_answer: ProofOnly<List<Offer>> = proof_only([]),
 }
@@ -96,7 +96,7 @@ pub fn Child.start(network: Network, id: ControllerId, folder: Path, patience: P
   Child { process, input, output, lines, vocabulary, patience }
 }
 
-pub fn Child.tell(edit self, line: Str) { @news.add(line) }
+pub fn Child.tell(edit self, lines: Str) { @news.add(lines) }
 
 // Sends the news and the tick, and returns the controller's offers in the order it made them.
 pub fn Child.tick(edit self, now: Int) -> List<Offer> {
@@ -104,6 +104,13 @@ pub fn Child.tick(edit self, now: Int) -> List<Offer> {
   claim if succeeds { @wrote(result, old @lines_read.size, now) }
   claim if succeeds { @lines_read.size == old @lines_read.size + result.size + 1 }
   claim @latest_answer == if succeeds { result } else { old @latest_answer }
+
+  // All of the news is sent, just once.
+  claim before send(to, text) {
+    to == old @input and text.bytes == (old @news).bytes + "tick {now}\n".bytes
+  }
+
+  claim if succeeds { send.calls.size == 1 and @news.is_empty() }
 
   prompt = replace(edit @news, "") + protocol.tick_line(now)
   input = @input
@@ -123,6 +130,13 @@ pub fn Child.tick(edit self, now: Int) -> List<Offer> {
 pub fn Child.finish(edit self, now: Int) -> List<Offer> {
   claim if succeeds { @wrote(result, old @lines_read.size, now) }
   claim @latest_answer == if succeeds { result } else { old @latest_answer }
+
+  // All of the news is sent, just once.
+  claim before send(to, text) {
+    to == old @input and text.bytes == (old @news).bytes + "stop {now}\n".bytes
+  }
+
+  claim if succeeds { send.calls.size == 1 and @news.is_empty() }
 
   prompt = replace(edit @news, "") + protocol.stop_line(now)
   input = @input

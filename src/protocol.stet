@@ -55,21 +55,51 @@ fn Vocabulary.offer(self, name: Str, hex: Str) -> Offer {
 pub fn tick_line(now: Int) -> Text { "tick {now}\n" }
 pub fn stop_line(now: Int) -> Text { "stop {now}\n" }
 
-// Calls `tell` with a line for each controller that has to hear of this event.
-pub fn announce(network: Network, event: Event, tell: fn(ControllerId, Str)) {
+// All that one controller has to hear of an event.
+pub spec fn news_for(controller: Int, network: Network, event: Event) -> [u8] {
+  message = network.messages.get(event.message) else return []
+  is_sender = message.sender == controller
+  match event.kind {
+    :offered(verdict) => if is_sender {
+      line_about(event, verdict.name.bytes, message.name.bytes)
+    } else {
+      []
+    }
+    :started => []
+    :delivered(_) => {
+      sent = if is_sender { line_about(event, "sent".bytes, message.name.bytes) } else { [] }
+      received = line_about(event, "received".bytes, message.name.bytes)
+      sent + message.subscribers.flat_map(id => if id == controller { received } else { [] })
+    }
+  }
+}
+
+spec fn line_about(event: Event, verb: [u8], name: [u8]) -> [u8] {
+  hex = if event.payload.size == 0 { [] } else { " ".bytes + codec.hex_of(event.payload) }
+  verb + " ".bytes + signed_decimal(event.at) + " ".bytes + name + hex + "\n".bytes
+}
+
+// Adds a line to the news of each controller that has to hear of this event.
+pub fn announce(network: Network, event: Event, edit news: [Text]) {
+  claim every id, lines in news {
+    lines.bytes == (old news)[id].bytes + news_for(id, network, event)
+  }
+
   message = network.messages[event.message]
   match event.kind {
-    :offered(verdict) => tell(message.sender, event_line(verdict.name, message.name, event))
+    :offered(verdict) => news[message.sender].add(event_line(verdict.name, message.name, event))
     :started => {}
     :delivered(_) => {
-      tell(message.sender, event_line("sent", message.name, event))
+      news[message.sender].add(event_line("sent", message.name, event))
       received = event_line("received", message.name, event)
-      for subscriber in message.subscribers { tell(subscriber, received) }
+      for subscriber in message.subscribers { news[subscriber].add(received) }
     }
   }
 }
 
 fn event_line(verb: Str, name: Str, event: Event) -> Text {
+  claim result.bytes == line_about(event, verb.bytes, name.bytes)
+
   if event.payload.is_empty() { return "{verb} {event.at} {name}\n" }
   "{verb} {event.at} {name} {codec.hex(event.payload)}\n"
 }

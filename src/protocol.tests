@@ -28,9 +28,7 @@ test "the sender hears what became of an offer, and only subscribers receive it"
 
   while bus.step(1000) is some(event) { events.push(event) }
   var heard: List<Text> = ["", ""]
-  for event in events {
-    announce(network, event, (controller, line) => heard[controller].add(line))
-  }
+  for event in events { announce(network, event, edit heard) }
 
   expect heard[0] == "accepted 0 brake\nsent 400 brake\n"
   expect heard[1] == """

@@ -29,6 +29,15 @@ spec fn are_answers(events: [Event], nodes: [Node], now: Int) -> Bool {
   }
 }
 
+// Whether each controller's news has grown by just what it has to hear of these events.
+spec fn have_heard(nodes: [Node], earlier: [Node], network: Network, events: [Event]) -> Bool {
+  nodes.size == earlier.size and every id, node in nodes {
+    node.child.news.bytes
+      == earlier[id].child.news.bytes
+        + events.flat_map(event => protocol.news_for(id, network, event))
+  }
+}
+
 spec fn offer_count(nodes: [Node]) -> Int { nodes.flat_map(node => node.offers).size }
 
 pub fn Simulation.start(network: Network, folder: Path, patience: Patience) -> Simulation {
@@ -73,16 +82,41 @@ pub fn Simulation.tick(edit self, end: Int) -> List<Event> {
     }
   }
 
+  // A delivery goes to all of its subscribers and nobody else. Only its sender hears what became of
+  // an offer.
+  claim if succeeds {
+    any ask_all(asked, _) returned _ { have_heard(@nodes, asked, @network, result) }
+  }
+
   now = @bus.meter.now
   ask_all(edit @nodes, (edit node) => node.offers = node.child.tick(now))
 
   var events = @take_offers()
   run_wire(edit @bus, min(now + @network.timing.tick_us, end), edit events)
-  for event in events {
-    protocol.announce(@network, event, (id, line) => @nodes[id].child.tell(line))
+  @announce(events)
+  events
+}
+
+fn Simulation.announce(edit self, events: [Event]) {
+  claim have_heard(@nodes, old @nodes, @network, events)
+
+  var news: List<Text> = List.filled(@nodes.size, "")
+  for at, event in events {
+    invariant every id, lines in news {
+      lines.bytes == events[..at].flat_map(earlier => protocol.news_for(id, @network, earlier))
+    }
+
+    protocol.announce(@network, event, edit news)
   }
 
-  events
+  for at, lines in news {
+    invariant every id, node in @nodes {
+      node.child.news.bytes
+        == (old @nodes)[id].child.news.bytes + if id < at { news[id].bytes } else { [] }
+    }
+
+    @nodes[at].child.tell(lines)
+  }
 }
 
 fn run_wire(edit bus: Bus, until: Int, edit events: List<Event>) {
