@@ -43,6 +43,12 @@ pub type Bus {
   claim if @wire is some(current) {
     current.message < @outboxes.size and @meter.now < current.ends
   }
+  // A delivery was reported as a miss exactly if it was late.
+  claim every id, outbox in @outboxes {
+    every delay in delays_in(@history, id) {
+      (delay.miss is not none) == (delay.length > outbox.message.deadline)
+    }
+  }
   // Each count is the number of times that it happened.
   claim every id, outbox in @outboxes {
     counts = outbox.counts
@@ -62,6 +68,34 @@ pub spec fn Bus.follows(self, network: Network) -> Bool {
     and @outboxes.size == network.messages.size
     and every id, sender in @senders { sender.mailboxes == network.controllers[id].mailboxes }
     and every id, outbox in @outboxes { outbox.message == network.messages[id] }
+}
+
+// The delay of each of a message's deliveries.
+pub spec fn delays_in(events: [Event], id: Int) -> [Delay] {
+  events.flat_map(event => if event.message == id and event.kind is :delivered(delay) {
+    [delay]
+  } else {
+    []
+  })
+}
+
+// How many deadlines a message has missed, if the run ends now.
+pub spec fn Bus.misses(self, id: Int) -> Int {
+  outbox = @outboxes.get(id) else return 0
+  deadline = outbox.message.deadline
+  delays_in(@history, id).count(delay => delay.length > deadline)
+    + outbox.wait_starts().count(since => @meter.now - since >= deadline)
+}
+
+pub spec fn Bus.has_miss(self) -> Bool {
+  any id in 0..@outboxes.size { @misses(id) > 0 }
+}
+
+// The length of each of a message's waits so far, whether or not it has ended.
+pub spec fn Bus.wait_lengths(self, id: Int) -> [Int] {
+  outbox = @outboxes.get(id) else return []
+  delays_in(@history, id).map(delay => delay.length)
+    + outbox.wait_starts().map(since => @meter.now - since)
 }
 
 spec fn held_by(outboxes: [Outbox], controller: Int) -> Int {

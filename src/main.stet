@@ -9,6 +9,7 @@ import ./findings { Detail, Findings }
 import ./network { Network, max_time, parse }
 import ./report
 import ./simulation { ControllerFailed, Simulation }
+import ./summary
 
 // Runs control programs as though they shared one slow priority wire.
 data Options {
@@ -42,6 +43,14 @@ fn complain(exit: Exit, message: Str) -> u8 {
 }
 
 fn play(edit simulation: Simulation, edit findings: Findings, end: Int) {
+  proved require findings.has_seen(simulation.bus.history) and simulation.bus.meter.now <= end
+
+  // However the run ends, no event of the bus is left out of the findings.
+  claim findings.has_seen(simulation.bus.history)
+  claim if succeeds {
+    simulation.bus.meter.now == end and Simulation.finish returned _
+  }
+
   while simulation.bus.meter.now < end { print(findings.observe(simulation.tick(end))) }
   print(findings.observe(simulation.finish()))
 }
@@ -52,6 +61,23 @@ fn print(text: Str) {
 }
 
 fn run(network: Network, folder: Path, options: Options) -> u8 {
+  // A run that's completed and printed exits with 1 if a deadline was missed, and with 0 if none
+  // was. No other run exits with either.
+  claim (result <= 1) == (play returned _ and io.write_stdout never failed)
+  claim if result <= 1 {
+    any Findings.conclude(_, bus) returned _ {
+      bus.follows(network)
+        and bus.meter.now == options.length.micros()
+        and (result == 1) == bus.has_miss()
+    }
+  }
+
+  // The bus that's reported is the one that was run.
+  claim before summary.summarize(bus, _) {
+    any play(played, _, _) returned _ { identical(played.bus, bus) }
+      or any play(played, _, _) failed _ { identical(played.bus, bus) }
+  }
+
   patience = Patience { timeout: options.timeout, max_offers: options.max_offers }
   var simulation = Simulation.start(network, folder, patience) catch e {
     return complain(:bad_setup, e.describe())
@@ -79,10 +105,12 @@ fn run(network: Network, folder: Path, options: Options) -> u8 {
     return complain(:incomplete, "stopped at {report.ms(simulation.bus.meter.now)}: {reason}")
   }
 
-  if findings.missed() > 0 { Exit.missed.code } else { Exit.on_time.code }
+  if findings.has_miss() { Exit.missed.code } else { Exit.on_time.code }
 }
 
 fn main() -> u8 {
+  claim every run returned code { result == code }
+
   options = cli.read<Options>("pretendbus") catch e { return cli.report(e) }
   text = io.read(options.bus_file.path()) catch e { return complain(:bad_setup, "{e.unquoted()}") }
   network = parse(text) catch e {

@@ -14,7 +14,7 @@ pub fn ControllerFailed.describe(self) -> Text { "{@name} {@fault.describe()}" }
 type Node { name: Name, child: Child, offers: List<Offer> = [], fault: Fault? = none }
   claim @offers == @child.latest_answer
 
-pub type Simulation { network: Network, pub readonly bus: Bus, nodes: List<Node> }
+pub type Simulation { pub readonly network: Network, pub readonly bus: Bus, nodes: List<Node> }
   claim @bus.follows(@network) and @nodes.size == @network.controllers.size
 
 // Whether these events are the controllers' latest offers, each once, in the bus file's order and

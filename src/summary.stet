@@ -17,6 +17,19 @@ pub type Record {
   worst: Worst? = none,
   pub readonly missed: Int = 0,
   rivals: Map<MessageId, Int> = Map(),  // The time that its misses blame on each other message.
+  pub readonly delays: ProofOnly<List<Delay>> = proof_only([]),
+}
+  claim @missed == @delays.count(delay => delay.miss is not none)
+  claim is_longest(@worst, @delays.map(delay => delay.length))
+
+spec fn is_longest(worst: Worst?, lengths: [Int]) -> Bool {
+  longest = worst?.length else return lengths.size == 0
+  lengths.has(longest) and every length in lengths { length <= longest }
+}
+
+// Whether it has every deadline that this message missed on the bus, and its longest wait.
+pub spec fn Record.is_complete(self, bus: Bus, id: Int) -> Bool {
+  @missed == bus.misses(id) and is_longest(@worst, bus.wait_lengths(id))
 }
 
 pub fn Record.new() -> Record { Record {} }
@@ -25,6 +38,7 @@ pub fn Record.add(edit self, own_id: MessageId, delay: Delay) {
   claim @worst?.length == max(delay.length, (old @worst)?.length else delay.length)
   claim @missed == old @missed + (if delay.miss is none { 0 } else { 1 })
 
+  @delays = proof_only(@delays + [delay])
   is_open = not delay.is_delivered
   if not (@worst is some(worst) and (worst.length, worst.is_open) >= (delay.length, is_open)) {
     @worst = Worst { length: delay.length, is_open }
@@ -37,8 +51,10 @@ pub fn Record.add(edit self, own_id: MessageId, delay: Delay) {
   }
 }
 
-// `records` has one for each message.
 pub fn summarize(bus: Bus, records: [Record]) -> Text {
+  proved require records.size == bus.outboxes.size
+  proved require every id, record in records { record.is_complete(bus, id) }
+
   var rows: List<List<Text>> = [
     [
       "message", "priority", "offered", "delivered", "overwritten", "refused", "waiting",
