@@ -1,13 +1,20 @@
 // Compares the bus with a slow model, which moves one microsecond at a time and forgets nothing.
 import ./bus { Bus, Offer }
+import ./delays { Holder, Losses, Miss }
 import ./meter { Share, Traffic }
 import ./network { Message, Network, Timing }
 import ./samples
 
 type Fate = waiting | sending | delivered | overwritten | refused
 
-// `served_at` is when this offer was delivered, or else the one that took its place.
-data Entry { message: Size, at: Int, payload: List<u8>, fate: Fate, served_at: Int? = none }
+data Entry {
+  message: Size,
+  at: Int,
+  payload: List<u8>,
+  fate: Fate,
+  holders: List<Holder>,   // What its sender's mailboxes held when it was offered.
+  served_at: Int? = none,  // When it was delivered, or else the offer that took its place.
+}
 
 // One microsecond: the entry that was on the wire, and which controllers had no mailbox free.
 data Instant { sending: Size?, is_full: List<Bool> }
@@ -20,14 +27,25 @@ data Model {
   deliveries: List<Delivery> = [],
 }
 
-// There's only `blame` if the deadline was missed.
-data Delivery { message: Int, payload: List<u8>, since: Int, at: Int, blame: Traffic? }
+data Delivery { message: Int, payload: List<u8>, since: Int, at: Int, miss: Miss? }
 
 fn Model.is_full(self, sender: Int) -> Bool {
   held = @entries.count(
     entry => @network.messages[entry.message].sender == sender and entry.fate is :waiting | :sending
   )
   held >= @network.controllers[sender].mailboxes
+}
+
+fn Model.holders(self, sender: Int) -> List<Holder> {
+  var holders = List<Holder>()
+  for id, message in @network.messages {
+    mailboxes = @entries.count(entry => entry.message == id and entry.fate is :waiting | :sending)
+    if message.sender == sender and mailboxes > 0 {
+      holders.push(Holder { message: id, mailboxes })
+    }
+  }
+
+  holders
 }
 
 fn Model.offer(edit self, message: Size, payload: List<u8>) {
@@ -39,7 +57,8 @@ fn Model.offer(edit self, message: Size, payload: List<u8>) {
   }
 
   fate: Fate = if @is_full(messages[message].sender) { :refused } else { :waiting }
-  @entries.push(Entry { message, at: @history.size, payload, fate })
+  holders = @holders(messages[message].sender)
+  @entries.push(Entry { message, at: @history.size, payload, fate, holders })
 }
 
 fn Model.pass_microsecond(edit self) {
@@ -63,8 +82,8 @@ fn Model.pass_microsecond(edit self) {
   }
 
   since = wait[0].at
-  blame = if at - since > @network.messages[message].deadline { @blame(wait) } else { none }
-  @deliveries.push(Delivery { message, payload: @entries[sending].payload, since, at, blame })
+  miss = if at - since > @network.messages[message].deadline { @miss(wait) } else { none }
+  @deliveries.push(Delivery { message, payload: @entries[sending].payload, since, at, miss })
 }
 
 fn Model.arbitrate(edit self) {
@@ -84,6 +103,17 @@ fn Model.waits(self, message: Int) -> List<List<Entry>> {
   }
 
   waits
+}
+
+fn Model.miss(self, wait: [Entry]) -> Miss {
+  refusals = wait.filter(entry => entry.fate is :refused)
+  losses = Losses {
+    overwritten: wait.count(entry => entry.fate is :overwritten),
+    refused: refusals.size,
+    holders: refusals.first()?.holders else [],
+  }
+
+  Miss { losses, traffic: @blame(wait) }
 }
 
 // Traffic is blamed for exactly the time in which the wait had a mailbox or its sender had none
@@ -107,11 +137,11 @@ fn Model.blame(self, wait: [Entry]) -> Traffic {
   traffic
 }
 
-// When each open wait began, and its blame if the run ended now.
-fn Model.open_delays(self, message: Int) -> List<(Int, Traffic?)> {
+// When each open wait began, and its miss if the run ended now.
+fn Model.open_delays(self, message: Int) -> List<(Int, Miss?)> {
   @waits(message).map(wait => {
     is_late = @history.size - wait[0].at >= @network.messages[message].deadline
-    (wait[0].at, if is_late { @blame(wait) } else { none })
+    (wait[0].at, if is_late { @miss(wait) } else { none })
   })
 }
 
@@ -154,7 +184,7 @@ test "the bus agrees with the model" (kinds: [Kind; 4], mailboxes: [Few; 2], ste
             payload: event.payload,
             since: delay.since,
             at: event.at,
-            blame: delay.miss?.traffic,
+            miss: delay.miss,
           })
         }
       }
@@ -162,8 +192,7 @@ test "the bus agrees with the model" (kinds: [Kind; 4], mailboxes: [Few; 2], ste
 
     // A run can end after any step.
     for id in 0..bus.outboxes.size {
-      expect bus.open_delays(id).map(delay => (delay.since, delay.miss?.traffic))
-        == model.open_delays(id)
+      expect bus.open_delays(id).map(delay => (delay.since, delay.miss)) == model.open_delays(id)
     }
   }
 
