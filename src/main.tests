@@ -1,8 +1,12 @@
 // These tests run the real main on a simulated machine, with scripted controllers.
+import codec
 import exec { Script, ScriptStep }
 import json { Json }
+import random
 import server/scenarios { CommandResult, run_command, start_command, write_file }
-import ./network { Controller, Timing }
+import ./model { Model }
+import ./model_text
+import ./network { Controller, Message, Timing }
 
 with scenarios
 
@@ -174,6 +178,7 @@ data Entry {
   name: Text,
   priority: Int,
   sender: Text,
+  subscribers: List<Text> = [],
   max_bytes: Int = 0,
   deadline_us: Int = 5000,
   queued: Bool = false,
@@ -360,4 +365,128 @@ test "a refusal doesn't excuse the traffic that held up earlier offers in the qu
 
     """
   Drive { ms: 8, frame_us: 1000, senders, messages: [skid, log] }.expect_misses(stdout)
+}
+
+// Three controllers and four messages, with times so short that many things tie.
+fn random_network(edit rng: random.Rng) -> Network {
+  timing = Timing { tick_us: 1 + rng.below(6), frame_us: 1 + rng.below(2), byte_us: rng.below(2) }
+  var network = Network { timing, controllers: [], messages: [] }
+  for id in 0..3 {
+    network.controllers.push(Controller {
+      name: "c{id}",
+      command: ["c{id}"],
+      mailboxes: 1 + rng.below(3),
+    })
+  }
+
+  slack = [3, 10, 100][rng.below(3)]
+  for id in 0..4 {
+    var listeners: List<Size> = [0, 1, 2]
+    rng.shuffle(edit listeners)
+    network.messages.push(Message {
+      name: "m{id}",
+      priority: 5 * id - 5,
+      sender: rng.below(3),
+      subscribers: listeners[..rng.below(4)],
+      max_bytes: 2,
+      deadline: 1 + rng.below(slack),
+      is_queued: rng.below(2) == 0,
+    })
+  }
+
+  network
+}
+
+fn write_shuffled(network: Network, edit rng: random.Rng) {
+  var messages = network.messages.map(message => Entry {
+    name: message.name,
+    priority: message.priority,
+    sender: "c{message.sender}",
+    subscribers: message.subscribers.map(id => "c{id}"),
+    max_bytes: message.max_bytes,
+    deadline_us: message.deadline,
+    queued: message.is_queued,
+  })
+
+  rng.shuffle(edit messages)
+  file = BusFile { timing: network.timing, controllers: network.controllers, messages }
+  write_file("bus.json", json.encode(file))
+}
+
+// Plays a random run on the model, and notes what each controller has to do and should read.
+data Rehearsal {
+  model: Model,
+  rng: random.Rng,
+  scripts: List<List<ScriptStep>> = [[], [], []],
+  inputs: List<Text> = ["", "", ""],
+  announced: Size = 0,  // How much of the model's log the controllers have been told.
+}
+
+// Each controller answers this prompt with some offers, and pauses before each line.
+fn Rehearsal.ask(edit self, verb: Str) {
+  now = @model.history.size
+  for id in 0..3 {
+    @inputs[id].add("{model_text.news(@model, id, @announced)}{verb} {now}\n")
+  }
+
+  @announced = @model.log.size
+
+  for id in 0..3 {
+    var lines = List<Text>()
+    for _ in 0..@rng.below(5) {
+      message = @rng.below(4)
+      if @model.network.messages[message].sender != id { continue }
+      payload = List.filled(@rng.below(3), u8.wrap(@model.entries.size))
+      @model.offer(message, payload)
+      lines.push("offer m{message} {codec.hex(payload)}\n")
+    }
+
+    lines.push("done {now}\n")
+    @scripts[id].push(:read_until("{verb} {now}\n"))
+    for line in lines {
+      @scripts[id].append([:sleep(@rng.below(4) * 1ms), :stdout(line)])
+    }
+  }
+}
+
+fn without_layout(text: Str) -> List<Text> {
+  text.lines().filter(line => not line.is_blank()).map(line => line.words().list().join(" "))
+}
+
+test "a whole run agrees with the model, however the controllers race" (seed: u32, breaks: Bool) {
+  with_tool(() => {
+    var rng = random.new(seed)
+    network = random_network(edit rng)
+    write_shuffled(network, edit rng)
+    end = 1 + rng.below(24)
+    last = if breaks { rng.below(end + 1) } else { end }
+    culprit = rng.below(3)
+
+    var rehearsal = Rehearsal { model: Model { network }, rng }
+    while rehearsal.model.history.size < last {
+      rehearsal.ask("tick")
+      for _ in 0..min(network.timing.tick_us, end - rehearsal.model.history.size) {
+        rehearsal.model.pass_microsecond()
+      }
+    }
+
+    // If a controller writes a bad line in place of its last `done`, nobody's last offers count.
+    completed = rehearsal.model
+    rehearsal.ask(if completed.history.size < end { "tick" } else { "stop" })
+    expected = if breaks { completed } else { rehearsal.model }
+    for id, planned in rehearsal.scripts {
+      var steps = planned
+      if breaks and id == culprit { steps[steps.size - 1] = :stdout("oops\n") }
+      Exec.register_once("c{id}", Script { steps: steps + [ScriptStep.read_to_end] })
+    }
+
+    result = run_command("bus.json --for {end}us --trace")
+    expect without_layout(result.stdout) == without_layout(model_text.report(expected))
+    for id, input in rehearsal.inputs { expect Exec.stdin_of(id) == input }
+    if breaks {
+      expect result.exit_code == 3 and result.stderr.contains("c{culprit} wrote \"oops\"")
+    } else {
+      expect result.exit_code == min(model_text.missed(expected), 1) and result.stderr == ""
+    }
+  })
 }

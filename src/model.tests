@@ -5,9 +5,9 @@ import ./meter { Share, Traffic }
 import ./network { Message, Network, Timing }
 import ./samples
 
-type Fate = waiting | sending | delivered | overwritten | refused
+pub type Fate = waiting | sending | delivered | overwritten | refused
 
-data Entry {
+pub data Entry {
   message: Size,
   at: Int,
   payload: List<u8>,
@@ -17,17 +17,21 @@ data Entry {
 }
 
 // One microsecond: the entry that was on the wire, and which controllers had no mailbox free.
-data Instant { sending: Size?, is_full: List<Bool> }
+pub data Instant { sending: Size?, is_full: List<Bool> }
 
-data Model {
+// `verb` is the word that --trace has for it.
+pub data Happening { at: Int, verb: Text, message: Size, payload: List<u8> }
+
+pub data Model {
   network: Network,
   entries: List<Entry> = [],
   history: List<Instant> = [],
   remaining: Int = 0,
   deliveries: List<Delivery> = [],
+  log: List<Happening> = [],
 }
 
-data Delivery { message: Int, payload: List<u8>, since: Int, at: Int, miss: Miss? }
+pub data Delivery { message: Int, payload: List<u8>, since: Int, at: Int, miss: Miss? }
 
 fn Model.is_full(self, sender: Int) -> Bool {
   held = @entries.count(
@@ -48,20 +52,30 @@ fn Model.holders(self, sender: Int) -> List<Holder> {
   holders
 }
 
-fn Model.offer(edit self, message: Size, payload: List<u8>) {
+pub fn Model.offer(edit self, message: Size, payload: List<u8>) {
   messages = @network.messages
+  var verb: Text = "accepted"
   if not messages[message].is_queued {
     for edit entry in @entries {
-      if entry.message == message and entry.fate is :waiting { entry.fate = :overwritten }
+      if entry.message == message and entry.fate is :waiting {
+        entry.fate = :overwritten
+        verb = "overwrote"
+      }
     }
   }
 
   fate: Fate = if @is_full(messages[message].sender) { :refused } else { :waiting }
   holders = @holders(messages[message].sender)
   @entries.push(Entry { message, at: @history.size, payload, fate, holders })
+  if fate is :refused { verb = "refused" }
+  @note(verb, @entries[@entries.size - 1])
 }
 
-fn Model.pass_microsecond(edit self) {
+fn Model.note(edit self, verb: Str, entry: Entry) {
+  @log.push(Happening { at: @history.size, verb, message: entry.message, payload: entry.payload })
+}
+
+pub fn Model.pass_microsecond(edit self) {
   if @remaining == 0 { @arbitrate() }
   instant = Instant {
     sending: @entries.find_where(entry => entry.fate is :sending),
@@ -76,6 +90,7 @@ fn Model.pass_microsecond(edit self) {
 
   at = @history.size
   @entries[sending].fate = :delivered
+  @note("delivered", @entries[sending])
   wait = @waits(message)[0]
   for edit entry in @entries[..sending + 1] {
     if entry.message == message and entry.served_at is none { entry.served_at = at }
@@ -90,6 +105,7 @@ fn Model.arbitrate(edit self) {
   rivals = @entries.filter(entry => entry.fate is :waiting)
   best = rivals.min_by(entry => @network.messages[entry.message].priority) else return
   @entries[@entries.find(best) else panic("it came from this list")].fate = :sending
+  @note("started", best)
   @remaining = @network.timing.frame_us + @network.timing.byte_us * best.payload.size
 }
 
@@ -138,7 +154,7 @@ fn Model.blame(self, wait: [Entry]) -> Traffic {
 }
 
 // When each open wait began, and its miss if the run ended now.
-fn Model.open_delays(self, message: Int) -> List<(Int, Miss?)> {
+pub fn Model.open_delays(self, message: Int) -> List<(Int, Miss?)> {
   @waits(message).map(wait => {
     is_late = @history.size - wait[0].at >= @network.messages[message].deadline
     (wait[0].at, if is_late { @miss(wait) } else { none })
