@@ -61,3 +61,33 @@ test "a program that can't be run is named" {
     max_offers: 1,
   }) fails :cannot_start("front: not a program")
 }
+
+test "a line may be 1,024 bytes longer than the longest name and payload" {
+  var network = samples.car()
+  network.messages[speed].max_bytes = 3000
+  extra = each(1024, 1025)
+  line = "offer speed {"ab".repeat(3000)}".pad_end("speed".size + 6000 + extra - 1) + "\n"
+  Exec.register("rear", Script { steps: [:stdout("{line}done 0\n"), :read_to_end] })
+  var child = Child.start(network, 1, ".", Patience { timeout: 10s, max_offers: 1 })
+  if extra == 1024 {
+    expect child.tick(0) == [Offer { message: speed, payload: List.filled(3000, u8(0xab)) }]
+  } else {
+    expect child.tick(0) fails :long_line
+  }
+}
+
+test "whether a line is too long doesn't depend on how it arrives" {
+  longest = "speed".size + 16 + 1024
+  size = each(longest - 1, longest, longest + 1)
+  ending = each("\n", "\r\n")
+  output = "offer speed".pad_end(size - ending.size) + ending + "done 0\n"
+  cut = size + each(-3..=1)
+  fault = fault_at_tick([:stdout(output[..cut]), :sleep(1s), :stdout(output[cut..]), :read_to_end])
+  expect fault == if size > longest { Fault.long_line } else { none }
+}
+
+test "a last offer that has no newline isn't lost" {
+  var child = rear([:stdout("done 0\n"), :read_to_end, :stdout("offer speed 07")])
+  _ = child.tick(0)
+  expect child.finish(1000) == [Offer { message: speed, payload: [7] }]
+}

@@ -3,6 +3,7 @@ import codec
 import exec { Script, ScriptStep }
 import json { Json }
 import random
+import unix { SignalKind }
 import server/scenarios { CommandResult, run_command, start_command, write_file }
 import ./model { Model }
 import ./model_text
@@ -136,17 +137,45 @@ test "a missed deadline is explained, and exits with 1" {
   })
 }
 
-test "Ctrl-C ends the controllers, and reports the ticks that were completed" {
+test "a signal ends the controllers, and reports the ticks that were completed" {
   with_tool(() => {
     script("front", ["offer brake\n", "offer brake\n"], 2s)
     script("rear", ["", "offer speed\n"])
     process = start_command("bus.json --for 2ms")
     scenarios.wait(3s)
-    process.signal(:int)
-    expect process.wait_for_exit(10s) == 130
+    (signal, code) = each((SignalKind.int, 130), (SignalKind.term, 143), (SignalKind.hup, 129))
+    process.signal(signal)
+    expect process.wait_for_exit(10s) == code
     expect process.stderr() == "pretendbus: stopped at 1.000 ms: interrupted\n"
     expect process.stdout().ends_with("in 1.000 ms. The wire was busy 40.0% of the time.\n")
-    expect Exec.signals.count(signal => signal is :term) == 2
+    expect Exec.signals.count(sent => sent is :term) == 2
+  })
+}
+
+test "a run whose report is lost exits with 3, though no deadline was missed" {
+  with_tool(() => {
+    script("front", ["offer brake\n"], 1s)
+    script("rear", [""])
+    process = start_command(each("bus.json --for 1ms", "bus.json --for 1ms --trace"))
+    process.close_output()
+    expect process.wait_for_exit(10s) == 3
+    expect process.stderr().starts_with("pretendbus: stopped at 1.000 ms: output was lost: ")
+  })
+}
+
+test "controllers that ignore SIGTERM are all killed a second later" {
+  with_tool(() => {
+    for name in ["front", "rear"] {
+      Exec.register(name, Script { ignores_signals: true, steps: [:stdout("oops\n"), :sleep(1h)] })
+    }
+
+    process = start_command("bus.json --for 1ms")
+    scenarios.wait(900ms)
+
+    // exec.stop sends SIGCONT too, in case the process is stopped.
+    expect Exec.signals == [:term, :cont, :term, :cont] and process.exit_code() is none
+    expect process.wait_for_exit(200ms) == 3
+    expect Exec.signals == [:term, :cont, :term, :cont, :kill, :kill]
   })
 }
 

@@ -11,6 +11,8 @@ test "the worst delay is the longest, and an open wait wins a tie" {
   expect record.worst == Worst { length: 9, is_open: false }
   record.add(0, Delay { since: 0, length: 9, is_delivered: false, miss: none })
   expect record.worst == Worst { length: 9, is_open: true }
+  record.add(0, Delay { since: 0, length: 9, is_delivered: true, miss: none })
+  expect record.worst == Worst { length: 9, is_open: true }
 }
 
 test "rivals are added up over the misses, and the largest are named" {

@@ -87,6 +87,22 @@ END
 expect_exit 0 --for 2ms --timeout 60s
 expect_text out '^m  *1  *60000  *2  *59997  *0  *1 '
 
+controller "a controller may close its input after its last tick" <<'END'
+read -r _
+exec <&-
+echo 'done 0'
+END
+expect_exit 0 --for 1ms
+
+controller "a controller that answers without reading its news doesn't lose it silently" <<'END'
+yes 'offer m' | head -n 100000
+echo 'done 0'
+echo 'done 1000'
+exec sleep 60
+END
+expect_exit 3 --for 2ms --timeout 3s
+expect_text err "stopped at 1.000 ms: ecu didn't respond in time"
+
 controller "a helper that's left behind ends with the run" <<'END'
 setsid sleep 60 &
 echo $$ $! > pids
@@ -119,3 +135,21 @@ END
   expect_none_left
   if [ $signal = TERM ]; then expect_text err 'interrupted'; fi
 done
+
+controller "a controller doesn't outlive a later one's failure to start" <<'END'
+trap '' TERM
+sleep 60
+END
+cat > rig/bus.json <<'END'
+{
+  "timing": {"tick_us": 1000, "frame_us": 400, "byte_us": 10},
+  "controllers": [
+    {"name": "ecu", "command": ["./ecu"], "mailboxes": 1},
+    {"name": "absent", "command": ["./absent"], "mailboxes": 1}
+  ],
+  "messages": []
+}
+END
+# It may have no time to record its id, but it holds this pipe open for as long as it lives.
+"$PROGRAM" rig/bus.json --for 1ms 2>&1 > out | timeout 20 cat > err || die "it's still running"
+expect_text err "absent couldn't start"
