@@ -344,6 +344,11 @@ pub fn Bus.step(edit self, until: Int) -> Event? uses nothing {
     }
   }
 
+  // The parts of a miss add up to its delay.
+  claim if result?.kind is some(:delivered(delay)) and delay.miss is some(miss) {
+    miss.traffic.total() == delay.length
+  }
+
   // The wire is never idle in that time, so all that goes unblamed is the lack of a retry.
   claim if old @wire is none and old @meter.now < @meter.now {
     every outbox in @outboxes {
@@ -385,6 +390,10 @@ pub fn Bus.open_delays(self, message: MessageId) -> List<Delay> {
         miss.traffic.time_of(rival) == @blame(message, position, rival)
       }
     }
+  }
+
+  claim every delay in result {
+    if delay.miss is some(miss) { miss.traffic.total() == delay.length }
   }
 
   outbox = @outboxes[message]
