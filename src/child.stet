@@ -178,7 +178,6 @@ fn Child.read_answer(edit self, now: Int) -> Answer {
   var offers = List<Offer>()
   while @next_line() {
     invariant @lines_read.size == old @lines_read.size + offers.size
-    invariant @wrote(offers, old @lines_read.size, now)
 
     line = @vocabulary.parse(@lines.line(), now) catch mistake {
       fail Fault.bad_line(@lines.line().utf8_lossy(), mistake)

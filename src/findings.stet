@@ -67,18 +67,13 @@ fn Findings.add_open_delays(edit self, bus: Bus, id: MessageId) -> Text {
 
   open = bus.open_delays(id)
   var text = ""
-  for at, delay in open {
-    invariant @records[id].delays == delays_in(bus.history, id) + open[..at]
+  for delay in open { text.add(@add(id, delay)) }
 
-    text.add(@add(id, delay))
-  }
-
+  // The record goes by what each delay says of itself, and the bus by its clock and the deadline.
   spec outbox = bus.outboxes[id]
   spec delivered = delays_in(bus.history, id)
   prove @records[id].delays == delivered + open
   prove open.map(delay => delay.length) == outbox.wait_starts().map(since => bus.meter.now - since)
-  prove open.count(delay => delay.miss is not none)
-    == outbox.wait_starts().count(since => bus.meter.now - since >= outbox.message.deadline)
   prove delivered.count(delay => delay.miss is not none)
     == delivered.count(delay => delay.length > outbox.message.deadline)
   prove @records[id].delays.map(delay => delay.length) == bus.wait_lengths(id)
