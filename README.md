@@ -76,10 +76,25 @@ It answers with any number of `offer NAME HEX` lines, and then `done TIME`, with
 These are proved of the simulated bus:
 - Whenever the wire is free, the most urgent waiting message goes next, at once.
 - A transmission takes the time that the timing rule gives, is never interrupted, and is delivered as it was sent.
+- A message's offers are delivered in order, with their payloads unchanged. Only the latest can be overwritten, and never if the message is queued.
 - Every offer that reaches the bus is counted once, as delivered, overwritten, refused or waiting.
 - No controller holds more offers than it has mailboxes, and none is refused while it has a free one.
-- Overwriting or refusing an offer doesn't restart the clock of that message's oldest wait.
-- A measured delay is a miss if it's over its deadline, and not if it's under. The parts of a miss add up to exactly its delay.
-- A miss blames each message for exactly the time that it was on the wire while the late offer had a mailbox or its sender had none free. The wire is never idle in that time.
+- A wait begins at its offer's time, and only a delivery ends it. An offer that follows an overwritten or refused one takes over its wait, with the clock still running.
+- Every wait is measured, at its delivery or at the end of the run. A delivered one is a miss exactly if it's over its message's deadline, and an open one exactly if it has reached it.
+- The parts of a miss add up to exactly its delay. It blames each message for exactly the time that it was on the wire while the late offer had a mailbox or its sender had none free. The wire is never idle in that time.
 
-The rest is only tested. That includes the number of frames in each part of a miss, which is compared with a slow model, and reading the bus file, the lines to and from controllers, and the printed report with its "crowded out by" totals. Tests with real processes check that random pauses and the number of cores don't change a byte of the report, and that no child outlives the run.
+These are proved of the run around it:
+- A controller's answer is exactly the offers on the lines that were read from it, in order.
+- In a completed tick, the bus gets each offer of each answer once, in order, before the wire moves, and gets no others. The same goes for the answers to `stop`. A tick that fails leaves the bus as it was.
+- A controller's news has a `received` line for each delivery that it subscribes to, a line for each verdict on its own offers and each of their deliveries, and nothing else. All of it is passed on once, with the next `tick` or `stop`. Offers made after `stop` get no reply.
+- The summary is given each message's exact number of misses and its longest wait, even if the run stopped early.
+- A run that's completed and printed has covered all of `--for`. Its exit code is 1 if the bus missed a deadline, and 0 if it didn't. No other run's is 0 or 1.
+
+The proofs don't rule out a panic or a hang, and they stop at the following, which are only tested:
+- **Asking the controllers side by side.** A proof can't see that this asks each of them once, leaves their news alone and keeps them in the bus file's order. So the rule that the computer's scheduling changes nothing rests on tests at that step.
+- **The pipes and the processes:** reading and writing bytes, the limits, signals, and that no child outlives the run.
+- **Parsing** the options, the bus file and each line from a controller. That includes refusing two messages with one priority, or a subscriber that's listed twice.
+- **The report's text,** including that every miss is explained, the "crowded out by" totals and the wire's load.
+- **A miss's details:** its numbers of frames, overwrites and refusals, and what held the mailboxes.
+
+One test runs the whole program on random bus files, with controllers that race and sometimes fail. It compares every line that they read, every word of the report and the exit code with a slow model's. Tests with real processes check that random pauses and the number of cores don't change a byte of the report, and try children that misbehave.
