@@ -91,7 +91,7 @@ These are proved of the run around it:
 - A run that's completed and printed has covered all of `--for`. Its exit code is 1 if the bus missed a deadline, and 0 if it didn't. No other run's is 0 or 1.
 
 The proofs don't rule out a panic or a hang, and they stop at the following, which are only tested:
-- **Asking the controllers side by side.** A proof can't see that this asks each of them once, leaves their news alone and keeps them in the bus file's order. So the rule that the computer's scheduling changes nothing rests on tests at that step.
+- **Asking the controllers side by side.** A proof can't see that this asks each of them once, notices if one fails, leaves their news alone and keeps them in the bus file's order. So the rule that the computer's scheduling changes nothing rests on tests at that step.
 - **The pipes and the processes:** reading and writing bytes, the limits, signals, and that no child outlives the run.
 - **Parsing** the options, the bus file and each line from a controller. That includes refusing two messages with one priority, or a subscriber that's listed twice.
 - **The report's text,** including that every miss is explained, the "crowded out by" totals and the wire's load.

@@ -72,7 +72,8 @@ fn run(network: Network, folder: Path, options: Options) -> u8 {
     }
   }
 
-  // The bus that's reported is the one that was run.
+  // The bus that was run is the one that's summarized, even if it stopped early.
+  claim not play called or summary.summarize called
   claim before summary.summarize(bus, _) {
     any play(played, _, _) returned _ { identical(played.bus, bus) }
       or any play(played, _, _) failed _ { identical(played.bus, bus) }
@@ -110,6 +111,7 @@ fn run(network: Network, folder: Path, options: Options) -> u8 {
 
 fn main() -> u8 {
   claim every run returned code { result == code }
+  claim if result <= 1 { run returned _ or cli.read failed _ }  // The second is for --help.
 
   options = cli.read<Options>("pretendbus") catch e { return cli.report(e) }
   text = io.read(options.bus_file.path()) catch e { return complain(:bad_setup, "{e.unquoted()}") }

@@ -45,6 +45,10 @@ pub fn Simulation.start(network: Network, folder: Path, patience: Patience) -> S
     result.network == network and result.bus.meter.now == 0 and result.bus.history.size == 0
   }
 
+  claim if succeeds {
+    every node in result.nodes { node.child.news.is_empty() }
+  }
+
   var nodes = List<Node>()
   for id, controller in network.controllers {
     name = controller.name
@@ -68,7 +72,7 @@ pub fn Simulation.tick(edit self, end: Int) -> List<Event> {
   }
 
   // The bus gets every offer of the tick before the wire moves, and no others.
-  // - That `ask_all` asks each controller once, and keeps their order, is only tested.
+  // - That `ask_all` asks each one once, keeps their order and misses no fault is only tested.
   claim ask_all.calls.size == 1
   claim before ask_all(nodes, _) { identical(nodes, old @nodes) }
   claim before Child.tick(_, at) { at == old @bus.meter.now }
