@@ -396,6 +396,19 @@ test "a refusal doesn't excuse the traffic that held up earlier offers in the qu
   Drive { ms: 8, frame_us: 1000, senders, messages: [skid, log] }.expect_misses(stdout)
 }
 
+test "a long queue that's starved for the longest run is still reported" {
+  with_tool(() => {
+    timing = Timing { tick_us: max_time, frame_us: max_time, byte_us: 0 }
+    engine = Controller { name: "engine", command: ["engine"], mailboxes: 10_001 }
+    messages: List<Entry> = [torque, Entry { ..rpm, queued: true }]
+    write_file("bus.json", json.encode(BusFile { timing, controllers: [engine], messages }))
+    script("engine", ["offer torque\n{"offer rpm\n".repeat(10_000)}"])
+    result = run_command("bus.json --for {max_time}us --quiet")
+    expect result.exit_code == 1
+    expect result.stdout.contains("rpm was crowded out by torque (10000000000000000.000 ms)\n")
+  })
+}
+
 // Three controllers and four messages, with times so short that many things tie.
 fn random_network(edit rng: random.Rng) -> Network {
   timing = Timing { tick_us: 1 + rng.below(6), frame_us: 1 + rng.below(2), byte_us: rng.below(2) }
