@@ -1,7 +1,7 @@
 // The bus file, which describes the wire, the controllers on it and the messages that they send.
 import json { Json }
 
-// About 31 years, in microseconds. Times are bounded only so that their sums can't overflow.
+// About 31 years, in microseconds. Times are bounded only so that adding two can't overflow.
 pub const max_time = 1_000_000_000_000_000
 
 // A length of simulated time, in microseconds.

@@ -5,8 +5,8 @@ import ./delays { Delay, Miss }
 import ./meter { Traffic }
 import ./network { Message, MessageId, Network }
 
-// Shows simulated time exactly, in milliseconds.
-pub fn ms(micros: Int) -> Text { "{micros / 1000}.{(micros % 1000).zero_pad(3)} ms" }
+// Shows simulated time exactly, in milliseconds. A total over many misses may not fit in an Int.
+pub fn ms(micros: i128) -> Text { "{micros / 1000}.{Int(micros % 1000).zero_pad(3)} ms" }
 
 expect ms(0) == "0.000 ms" and ms(12_034) == "12.034 ms"
 

@@ -16,7 +16,7 @@ data Worst { length: Int, is_open: Bool }
 pub type Record {
   worst: Worst? = none,
   pub readonly missed: Int = 0,
-  rivals: Map<MessageId, Int> = Map(),  // The time that its misses blame on each other message.
+  rivals: Map<MessageId, i128> = Map(),  // The time that its misses blame on each other message.
   pub readonly delays: ProofOnly<List<Delay>> = proof_only([]),
 }
   claim @missed == @delays.count(delay => delay.miss is not none)
