@@ -121,6 +121,19 @@ title="a reader that goes away ends the run"
 "$PROGRAM" rig/bus.json --for 1h --trace 2> err | head -n 1 > out
 expect_none_left
 
+controller "a signal that comes while the reader is behind drops no miss" <<'END'
+echo $$ > pids
+while read -r verb time _; do
+  if [ "$verb" = tick ]; then echo 'offer m'; echo "done $time"; fi
+done
+END
+sed 's/"deadline_us": 1000/"deadline_us": 1/' rig/bus.json > rig/late.json
+mkfifo report
+"$PROGRAM" rig/late.json --for 1h > report 2> err &
+{ eventually test -s rig/pids; sleep 1; kill -TERM $!; sleep 0.2; cat; } < report > out
+if wait $!; then die "the run succeeded"; fi
+expect_text out "^m .* $(grep -c '^MISSED' out)\$"
+
 for signal in TERM KILL; do
   controller "a stubborn controller and its helper don't outlive SIG$signal" <<'END'
 trap '' TERM
