@@ -68,7 +68,7 @@ def check_report(kind, offers, after, reader_lag):
 
 
 def check_stuck_reader():
-    folder = rig(offers=5000)
+    folder = rig(offers=50_000)
     assert interrupt(folder, signal.SIGTERM, after=0).wait(30) == -signal.SIGTERM
     assert os.path.exists(f"{folder}/cleaned"), "the controller had no time to clean up"
 
@@ -77,8 +77,8 @@ def check_stuck_reader():
 for kind in SIGNALS:
     signal.signal(kind, signal.SIG_DFL)
 
-# The trace of 5,000 offers is more than a pipe holds, so the signal comes partway through a write.
-cases = list(itertools.product([1, 100, 5000], [0, 1], [0, 2.5]))
+# The trace of 50,000 offers is more than a pipe holds, so the signal comes partway through a write.
+cases = list(itertools.product([1, 100, 50_000], [0, 1], [0, 2.5]))
 with ThreadPoolExecutor(len(cases) + 1) as pool:
     checks = [pool.submit(check_stuck_reader)]
     for kind, case in zip(itertools.cycle(SIGNALS), cases):
