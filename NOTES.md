@@ -27,4 +27,5 @@ None.
 - A line, with its LF or CR LF, may be 1,024 bytes longer than the longest name and payload that its controller can offer.
 - A sender receives its own message only if it subscribes to it.
 - When a run stops early, controllers get SIGTERM, and SIGKILL a second later. Processes that they started end with them.
+- After a signal, the report's reader has 5 seconds to take the rest of it. A second Ctrl-C ends the program at once.
 - A run, a tick, a deadline and a transmission can each last at most 10^15 microseconds, which is about 31 years.

@@ -7,6 +7,7 @@ import tasks
 import ./child { Patience, grace }
 import ./findings { Detail, Findings }
 import ./network { Network, max_time, parse }
+import ./printer { OutputLost, Printer }
 import ./report
 import ./simulation { ControllerFailed, Simulation }
 import ./summary
@@ -42,7 +43,7 @@ fn complain(exit: Exit, message: Str) -> u8 {
   io.report(exit.code, "pretendbus: {system.unquoted_line(message)}")
 }
 
-fn play(edit simulation: Simulation, edit findings: Findings, end: Int) {
+fn play(edit simulation: Simulation, edit findings: Findings, edit printer: Printer, end: Int) {
   proved require findings.has_seen(simulation.bus.history) and simulation.bus.meter.now <= end
 
   // However the run ends, no event of the bus is left out of the findings.
@@ -51,19 +52,14 @@ fn play(edit simulation: Simulation, edit findings: Findings, end: Int) {
     simulation.bus.meter.now == end and Simulation.finish returned _
   }
 
-  while simulation.bus.meter.now < end { print(findings.observe(simulation.tick(end))) }
-  print(findings.observe(simulation.finish()))
-}
-
-// This doesn't buffer, or a slow reader could block a later flush and use up a controller's time.
-fn print(text: Str) {
-  if not text.is_empty() { io.write_stdout(text) }
+  while simulation.bus.meter.now < end { printer.print(findings.observe(simulation.tick(end))) }
+  printer.print(findings.observe(simulation.finish()))
 }
 
 fn run(network: Network, folder: Path, options: Options) -> u8 {
   // A run that's completed and printed exits with 1 if a deadline was missed, and with 0 if none
   // was. No other run exits with either.
-  claim (result <= 1) == (play returned _ and io.write_stdout never failed)
+  claim (result <= 1) == (play returned _ and Printer.print never failed)
   claim if result <= 1 {
     any Findings.conclude(_, bus) returned _ {
       bus.follows(network)
@@ -85,14 +81,14 @@ fn run(network: Network, folder: Path, options: Options) -> u8 {
   }
 
   detail = Detail { shows_misses: not options.quiet, shows_events: options.trace }
-  var findings = Findings(network, detail)
+  var findings = Findings(network, detail), printer = Printer()
   var trouble: Text? = none
-  play(edit simulation, edit findings, options.length.micros()) catch e {
+  play(edit simulation, edit findings, edit printer, options.length.micros()) catch e {
     trouble = match e {
       // A signal makes every wait fail, which is no fault of whoever was being waited for.
       _ if tasks.is_canceled() => "interrupted"
       ControllerFailed(failure) => failure.describe()
-      io.Error(cause) => "output was lost: {cause}"
+      OutputLost(loss) => loss.describe()
     }
 
     simulation.terminate()
@@ -100,7 +96,7 @@ fn run(network: Network, folder: Path, options: Options) -> u8 {
 
   // A run that stopped early is still reported, as far as it got.
   conclusion = findings.conclude(simulation.bus)
-  as_cleanup(() => print(conclusion)) catch e { trouble = trouble else "output was lost: {e}" }
+  as_cleanup(() => printer.print(conclusion)) catch e { trouble = trouble else e.describe() }
 
   if trouble is some(reason) {
     return complain(:incomplete, "stopped at {report.ms(simulation.bus.meter.now)}: {reason}")
