@@ -134,6 +134,14 @@ mkfifo report
 if wait $!; then die "the run succeeded"; fi
 expect_text out "^m .* $(grep -c '^MISSED' out)\$"
 
+title="a run with no controller to wait for notices a signal"
+cat > rig/empty.json <<'END'
+{"timing": {"tick_us": 1, "frame_us": 1, "byte_us": 0}, "controllers": [], "messages": []}
+END
+if timeout 2 "$PROGRAM" rig/empty.json --for 1000h > out 2> err; then die "the run succeeded"; fi
+expect_text err 'interrupted'
+expect_text out '^0 deadlines missed'
+
 for signal in TERM KILL; do
   controller "a stubborn controller and its helper don't outlive SIG$signal" <<'END'
 trap '' TERM
