@@ -43,6 +43,8 @@ fn complain(exit: Exit, message: Str) -> u8 {
   io.report(exit.code, "pretendbus: {system.unquoted_line(message)}")
 }
 
+data Interrupted {}
+
 fn play(edit simulation: Simulation, edit findings: Findings, edit printer: Printer, end: Int) {
   proved require findings.has_seen(simulation.bus.history) and simulation.bus.meter.now <= end
 
@@ -52,7 +54,12 @@ fn play(edit simulation: Simulation, edit findings: Findings, edit printer: Prin
     simulation.bus.meter.now == end and Simulation.finish returned _
   }
 
-  while simulation.bus.meter.now < end { printer.print(findings.observe(simulation.tick(end))) }
+  while simulation.bus.meter.now < end {
+    // With no controllers, nothing else would wait, and so notice a signal.
+    if not tasks.yield_now() { fail Interrupted {} }
+    printer.print(findings.observe(simulation.tick(end)))
+  }
+
   printer.print(findings.observe(simulation.finish()))
 }
 
@@ -87,6 +94,7 @@ fn run(network: Network, folder: Path, options: Options) -> u8 {
     trouble = match e {
       // A signal makes every wait fail, which is no fault of whoever was being waited for.
       _ if tasks.is_canceled() => "interrupted"
+      Interrupted(_) => "interrupted"
       ControllerFailed(failure) => failure.describe()
       OutputLost(loss) => loss.describe()
     }
