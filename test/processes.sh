@@ -142,6 +142,21 @@ if timeout 2 "$PROGRAM" rig/empty.json --for 1000h > out 2> err; then die "the r
 expect_text err 'interrupted'
 expect_text out '^0 deadlines missed'
 
+controller "suspending the run, as Ctrl-Z does, doesn't count against a controller" <<'END'
+read -r _
+echo $$ > pids
+until [ -e suspended ]; do sleep 0.1; done
+yes 'offer m' | head -n 50000
+echo 'done 0'
+END
+"$PROGRAM" rig/bus.json --for 1ms --timeout 3s > out 2> err &
+eventually test -s rig/pids
+kill -STOP $!
+touch rig/suspended
+sleep 4
+kill -CONT $!
+wait $! || die "the run failed"
+
 for signal in TERM KILL; do
   controller "a stubborn controller and its helper don't outlive SIG$signal" <<'END'
 trap '' TERM
