@@ -77,6 +77,28 @@ test "a slow controller stops the run, and isn't skipped" {
   })
 }
 
+test "freezing the machine at any moment doesn't change the report" (moment: u8, minutes: u8) {
+  with_tool(() => {
+    // Each takes 3 seconds over its tick, and again over `stop`.
+    var answer = List<ScriptStep>()
+    for _ in 0..3 { answer.append([:sleep(1s), :stdout("offer brake\n")]) }
+    Exec.register("front", Script {
+      steps: answer + [ScriptStep.stdout("done 0\n"), :read_to_end] + answer,
+    })
+
+    Exec.register("rear", Script {
+      steps: [:sleep(3s), :stdout("done 0\n"), :read_to_end, :sleep(3s)],
+    })
+
+    undisturbed = run_command("bus.json --for 1ms --trace")
+
+    process = start_command("bus.json --for 1ms --trace")
+    scenarios.wait(Int(moment) * 25ms)
+    scenarios.main_host().pause(Int(minutes) * 1m)
+    expect process.wait_for_exit(5h) == 0 and process.stdout() == undisturbed.stdout
+  })
+}
+
 test "of two faults in a tick, the one that's reported doesn't depend on timing" {
   with_tool(() => {
     script("front", ["hello\n"], each(1s, 3s))
