@@ -24,6 +24,7 @@ None.
 - The "crowded out by" line names the three largest rivals. It adds up the blamed time of all of a message's misses, so traffic that delayed two of its offers counts twice. It's left out if no other message was blamed.
 - Offers that a controller makes in its answer to `stop` are counted, but never sent. `done` is optional there.
 - A controller that exits early, writes a bad line or goes over a limit ends the run, and none of that tick's offers are counted. If several fail in one tick, the first in the bus file is named.
+- A pause of the whole run, as by Ctrl-Z, uses up at most a twentieth of `--timeout`, however long it is.
 - A line, with its LF or CR LF, may be 1,024 bytes longer than the longest name and payload that its controller can offer.
 - A sender receives its own message only if it subscribes to it.
 - When a run stops early, controllers get SIGTERM, and SIGKILL a second later. Processes that they started end with them.

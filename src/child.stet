@@ -114,7 +114,7 @@ pub fn Child.tick(edit self, now: Int) -> List<Offer> {
 
   prompt = replace(edit @news, "") + protocol.tick_line(now)
   input = @input
-  offers = tasks.limit_waits(@patience.timeout, () => {
+  offers = with_timeout(@patience.timeout, () => {
     // Writing first could deadlock with a controller that offers as it reads, once both pipes fill.
     (answer, _) = tasks.all(() => @read_answer(now), () => send(input, prompt))
     if not answer.has_done_line { fail @ending() }
@@ -140,7 +140,7 @@ pub fn Child.finish(edit self, now: Int) -> List<Offer> {
 
   prompt = replace(edit @news, "") + protocol.stop_line(now)
   input = @input
-  offers = tasks.limit_waits(@patience.timeout, () => {
+  offers = with_timeout(@patience.timeout, () => {
     (answer, _) = tasks.all(
       () => @read_answer(now),
       () => {
@@ -160,6 +160,18 @@ pub fn Child.finish(edit self, now: Int) -> List<Offer> {
 }
 
 pub fn Child.terminate(self) { _ = exec.stop(@process, :term, grace) }
+
+const timeout_steps = 20
+
+// Cancels the waits of an exchange that takes too long. A plain deadline would pass while this
+// program is suspended, as by Ctrl-Z. Here a pause of any length uses up just one step.
+inline fn with_timeout<R: Any>(timeout: Duration, exchange: fn() -> R fails Fault) -> R {
+  tasks.cancel_when(exchange, () => {
+    for _ in 0..timeout_steps {
+      if tasks.sleep(timeout / timeout_steps) is not :woke { return }
+    }
+  })
+}
 
 // A closed pipe isn't a fault, since it's a race whether a write comes before or after the
 // controller's exit. What it wrote, and how it exited, decide that.
