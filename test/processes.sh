@@ -157,6 +157,17 @@ sleep 4
 kill -CONT $!
 wait $! || die "the run failed"
 
+controller "a last offer that's still in a logging helper is counted" <<'END'
+mkfifo logged
+while read -r line; do sleep 0.1; echo "$line" | tee -a log; done < logged &
+exec > logged
+echo 'done 0'
+cat > /dev/null
+echo 'offer m'
+END
+expect_exit 0 --for 1ms
+expect_text out '^m  *1  *1  *0  *0  *0  *1 '
+
 for signal in TERM KILL; do
   controller "a stubborn controller and its helper don't outlive SIG$signal" <<'END'
 trap '' TERM
