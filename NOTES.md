@@ -28,5 +28,6 @@ None.
 - A line, with its LF or CR LF, may be 1,024 bytes longer than the longest name and payload that its controller can offer.
 - A sender receives its own message only if it subscribes to it.
 - When a run stops early, controllers get SIGTERM, and SIGKILL a second later. Processes that they started end with them.
+- When a controller exits, the processes that it started have a second to finish its output, and are then killed, with a warning. So its answer to `stop` may take a second more than `--timeout`. In a tick, that second counts against `--timeout`.
 - After a signal, the report's reader has 5 seconds to take the rest of it. A second Ctrl-C ends the program at once.
 - A run, a tick, a deadline and a transmission can each last at most 10^15 microseconds, which is about 31 years.

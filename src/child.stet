@@ -36,7 +36,8 @@ pub fn Fault.describe(self) -> Text {
   }
 }
 
-// How long a controller has to clean up, between SIGTERM and SIGKILL.
+// How long a controller has to clean up, between SIGTERM and SIGKILL. Its helpers have as long
+// after it exits, since its last offers may still be passing through them.
 pub const grace = 1s
 
 // A line of a controller's output, as the proofs remember it.
@@ -79,7 +80,7 @@ pub fn Child.start(network: Network, id: ControllerId, folder: Path, patience: P
     output: :pipe,
     error: :inherit,
     folder,
-    group: :tree(0s),  // Whatever the controller starts ends with it.
+    group: :tree(grace),  // Whatever the controller starts ends with it.
   }
 
   command = network.controllers[id].command
@@ -140,7 +141,7 @@ pub fn Child.finish(edit self, now: Int) -> List<Offer> {
 
   prompt = replace(edit @news, "") + protocol.stop_line(now)
   input = @input
-  offers = with_timeout(@patience.timeout, () => {
+  offers = with_timeout(@patience.timeout + grace, () => {
     (answer, _) = tasks.all(
       () => @read_answer(now),
       () => {
