@@ -54,6 +54,13 @@ expect_exit 3 --for 5ms
 expect_text err 'about to crash'
 expect_text err 'ecu was killed by signal 9'
 
+controller "a crash in the middle of a line is reported as a crash" <<'END'
+printf 'offer m 0'
+kill -KILL $$
+END
+expect_exit 3 --for 5ms
+expect_text err 'ecu was killed by signal 9'
+
 controller "a controller that closes its output and lingers is ended" <<'END'
 echo $$ > pids
 exec sleep 60 >&-
