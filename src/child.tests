@@ -91,3 +91,16 @@ test "a last offer that has no newline isn't lost" {
   _ = child.tick(0)
   expect child.finish(1000) == [Offer { message: speed, payload: [7] }]
 }
+
+test "a controller that fails is reported by how it ended, wherever its output was cut off" {
+  is_at_stop = each(false, true)
+  answer = "offer block 0102\r\noffer speed\ndone {if is_at_stop { 1000 } else { 0 }}"
+  steps: List<ScriptStep> = [:stdout(answer[..each(0..answer.size)])]
+  fault = if is_at_stop { fault_at_finish(steps, code: 7) } else { fault_at_tick(steps, code: 7) }
+  expect fault == :exited(7)
+}
+
+test "a bad line that no failure cut off is still named" {
+  expect fault_at_tick([:stdout("oops\n")], code: 7) == :bad_line("oops", :unknown_line)
+  expect fault_at_finish([:stdout("oops")]) == :bad_line("oops", :unknown_line)
+}
