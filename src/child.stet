@@ -151,8 +151,7 @@ pub fn Child.finish(edit self, now: Int) -> List<Offer> {
     )
 
     if answer.has_done_line and @next_line() { fail Fault.wrote_after_stop }
-    ending = @ending()
-    if ending is not :exited(0) { fail ending }
+    @check_clean_exit()
     answer.offers
   })
 
@@ -193,6 +192,8 @@ fn Child.read_answer(edit self, now: Int) -> Answer {
     invariant @lines_read.size == old @lines_read.size + offers.size
 
     line = @vocabulary.parse(@lines.line(), now) catch mistake {
+      // If the output ended partway through the line, a crash may have cut it off.
+      if not @lines.line_with_ending().ends_with("\n") { @check_clean_exit() }
       fail Fault.bad_line(@lines.line().utf8_lossy(), mistake)
     }
 
@@ -219,6 +220,11 @@ fn Child.next_line(edit self) -> Bool {
   }
 
   has_line
+}
+
+fn Child.check_clean_exit(self) {
+  ending = @ending()
+  if ending is not :exited(0) { fail ending }
 }
 
 // Waits for a controller whose output has ended.
