@@ -54,6 +54,8 @@ fn play(edit simulation: Simulation, edit findings: Findings, edit printer: Prin
     simulation.bus.meter.now == end and Simulation.finish returned _
   }
 
+  claim after Findings.observe(_, _) returned text { Printer.print(_, text) called }
+
   while simulation.bus.meter.now < end {
     // With no controllers, nothing else would wait, and so notice a signal.
     if not tasks.yield_now() { fail Interrupted {} }
@@ -81,6 +83,9 @@ fn run(network: Network, folder: Path, options: Options) -> u8 {
     any play(played, _, _) returned _ { identical(played.bus, bus) }
       or any play(played, _, _) failed _ { identical(played.bus, bus) }
   }
+
+  claim after Findings.conclude(_, _) returned text { Printer.print(_, text) called }
+  claim after play(_, _, _, _) failed _ { Simulation.terminate called }
 
   patience = Patience { timeout: options.timeout, max_offers: options.max_offers }
   var simulation = Simulation.start(network, folder, patience) catch e {
@@ -116,6 +121,7 @@ fn run(network: Network, folder: Path, options: Options) -> u8 {
 fn main() -> u8 {
   claim every run returned code { result == code }
   claim if result <= 1 { run returned _ or cli.read failed _ }  // The second is for --help.
+  claim after parse(_) returned parsed { run(parsed, _, _) called }
 
   options = cli.read<Options>("pretendbus") catch e { return cli.report(e) }
   text = io.read(options.bus_file.path()) catch e { return complain(:bad_setup, "{e.unquoted()}") }
