@@ -51,6 +51,8 @@ test "a controller has to end quietly, promptly and with 0" {
   expect fault_at_finish([:read_to_end, :stdout("done 1000\n")]) is none
   expect fault_at_finish([:stdout("done 1000\noffer speed\n"), :read_to_end]) == :wrote_after_stop
   expect fault_at_finish([:read_to_end], code: 1) == :exited(1)
+  expect fault_at_finish([:read_to_end, :sleep(10.9s)]) is none
+  expect fault_at_finish([:read_to_end, :sleep(11.1s)]) == :no_answer
   expect fault_at_finish([:read_to_end, :sleep(1h)]) == :no_answer
 }
 

@@ -77,6 +77,25 @@ test "a slow controller stops the run, and isn't skipped" {
   })
 }
 
+test "the controllers think side by side" {
+  with_tool(() => {
+    for name in ["front", "rear"] { script(name, [""], 3s) }
+    expect start_command("bus.json --for 1ms").wait_for_exit(4s) == 0
+  })
+}
+
+test "a controller that exits early, or badly at the end, fails the run" {
+  with_tool(() => {
+    (length, code) = each((2, 0), (2, 7), (1, 7))
+    steps: List<ScriptStep> = [:read_until("tick 0\n"), :stdout("offer brake\ndone 0\n")]
+    Exec.register("front", Script { code, steps })
+    script("rear", List.filled(length, ""))
+    result = run_command("bus.json --for {length}ms")
+    expect result.exit_code == 3
+    expect result.stderr == "pretendbus: stopped at 1.000 ms: front exited with code {code}\n"
+  })
+}
+
 test "freezing the machine at any moment doesn't change the report" (moment: u8, minutes: u8) {
   with_tool(() => {
     // Each takes 3 seconds over its tick, and again over `stop`.

@@ -58,6 +58,21 @@ test "a value that's out of range, or a misspelled field, is named" {
     .starts_with("log could occupy")
 }
 
+test "a repeat is found wherever it is in the list" (numbers: List<u8>) {
+  values = numbers.map(number => "{number % 8}")
+  if values.any(value => values.count(other => other == value) > 1) {
+    expect check_distinct("two of", values) fails Invalid { .. }
+  } else {
+    check_distinct("two of", values)
+  }
+}
+
+test "a transmission may last as long as the longest run, and no longer" {
+  frame = `"frame_us": `
+  expect rejection("{frame}400", "{frame}{max_time - 800}") == "accepted"
+  expect rejection("{frame}400", "{frame}{max_time - 799}").starts_with("log could occupy")
+}
+
 test "a damaged file never causes a panic" (position: u16, new_byte: u8?) {
   var text = copy sample.bytes
   at = Int(position) % text.size
