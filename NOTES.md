@@ -1,7 +1,8 @@
 # Notes
 
 ## Open questions
-None.
+1. Should each refused offer of a `queued` message have its own clock? Today a run of refusals shares one, which the next accepted offer takes over. So if two blocks are refused and only one is retried in time, the other is counted as refused, but isn't a miss, and the run can exit with 0. With a clock for each, a controller that retries one block at every tick would look as if it had lost many.
+2. Should a run fail if a controller's helper has to be killed at its end? Today it only warns, since an idle helper looks just like a slow one. So a helper that holds the answer to `stop` for over a second loses those offers, in spite of rules 3 and 4. Requiring `done` after `stop` would close that gap, but controllers that leave it out would have to change.
 
 ## Rules that must always hold
 1. Whenever the wire is free, the highest-priority waiting message goes next, at once.
@@ -28,6 +29,8 @@ None.
 - A line, with its LF or CR LF, may be 1,024 bytes longer than the longest name and payload that its controller can offer.
 - A sender receives its own message only if it subscribes to it.
 - When a run stops early, controllers get SIGTERM, and SIGKILL a second later. Processes that they started end with them.
+- If a controller can't start, those that have started are killed at once, with no SIGTERM.
+- A controller that closes its input hears nothing more, which isn't a failure in itself.
 - When a controller exits, the processes that it started have a second to finish its output, and are then killed, with a warning. So its answer to `stop` may take a second more than `--timeout`. In a tick, that second counts against `--timeout`.
 - After a signal, the report's reader has 5 seconds to take the rest of it. A second Ctrl-C ends the program at once.
 - A run, a tick, a deadline and a transmission can each last at most 10^15 microseconds, which is about 31 years.

@@ -92,9 +92,9 @@ These are proved of the run around it:
 
 The proofs don't rule out a panic or a hang, and they stop at the following, which are only tested:
 - **Asking the controllers side by side.** A proof can't see that this asks each of them once, notices if one fails, leaves their news alone and keeps them in the bus file's order. So the rule that the computer's scheduling changes nothing rests on tests at that step.
-- **The pipes and the processes:** reading and writing bytes, the limits, signals, and that no child outlives the run.
+- **The pipes and the processes:** reading and writing bytes, that every line which a controller writes is read, the limits, signals, and that no child outlives the run.
 - **Parsing** the options, the bus file and each line from a controller. That includes refusing two messages with one priority, or a subscriber that's listed twice.
 - **The report's text,** including that every miss is explained, the "crowded out by" totals and the wire's load.
 - **A miss's details:** its numbers of frames, overwrites and refusals, and what held the mailboxes.
 
-One test runs the whole program on random bus files, with controllers that race and sometimes fail. It compares every line that they read, every word of the report and the exit code with a slow model's. Tests with real processes check that random pauses and the number of cores don't change a byte of the report, and try children that misbehave.
+One test runs the whole program on random bus files, with controllers that race and sometimes fail. It compares every line that they read, every word of the report and the exit code with a slow model's. Tests with real processes check that random pauses, the number of cores and a filter on a controller's output don't change a byte of the report. They also compare interrupted runs with undisturbed ones, and try children that misbehave.
