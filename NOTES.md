@@ -1,11 +1,10 @@
 # Notes
 
 ## Open questions
-1. Should each refused offer of a `queued` message have its own clock? Today a run of refusals shares one, which the next accepted offer takes over. So if two blocks are refused and only one is retried in time, the other is counted as refused, but isn't a miss, and the run can exit with 0. With a clock for each, a controller that retries one block at every tick would look as if it had lost many.
-2. Should a run fail if a controller's helper has to be killed at its end? Today it only warns, since an idle helper looks just like a slow one. So a helper that holds the answer to `stop` for over a second loses those offers, in spite of rules 3 and 4. Requiring `done` after `stop` would close that gap, but controllers that leave it out would have to change.
+None.
 
 ## Rules that must always hold
-1. Whenever the wire is free, the highest-priority waiting message goes next, at once.
+1. Whenever the wire is free, the highest-priority waiting message goes next, at once, including one that was offered at that very microsecond.
 2. A transmission is never interrupted, and what it carries doesn't change on the way.
 3. The computer's own scheduling never changes who wins, or anything else in the report.
 4. Every offered message is counted exactly once: as delivered, overwritten, refused or still waiting.
@@ -13,10 +12,12 @@
 6. No missed deadline is hidden, and the parts of a miss add up to exactly its delay.
 7. No controller is left running after the run, however it ends.
 8. Traffic is blamed for exactly the time in which the late offer had a mailbox or its sender had none free.
+9. A stand-in offers each message exactly once for each time that it's due in the run, and otherwise only as a retry.
+10. Time never passes while a stand-in has both a free mailbox and a refusal to retry, so its misses never say `no retry`.
 
 ## Other rules
 - Ticks come at 0, `tick_us` and so on, up to but not including the end of the run. The wire runs between them, to the microsecond.
-- A transmission that ends exactly on a tick frees its mailbox before that tick's offers, and those offers compete for the wire.
+- Within one microsecond, a delivery comes first and frees its mailbox. Then come the offers, in the bus file's order of controllers, whether they run or stand in. Then the wire is given out.
 - A controller's offers get mailboxes in the order that it wrote them. An urgent one never evicts another message.
 - A delivery exactly at its deadline is on time. A message that's undelivered when the run ends is a miss once its deadline has been reached.
 - A message that's on the wire when the run ends counts as still waiting.
@@ -24,7 +25,7 @@
 - A miss's parts are listed longest first. In a tie, the most urgent message comes first, and the "no retry" line last.
 - The "crowded out by" line names the three largest rivals. It adds up the blamed time of all of a message's misses, so traffic that delayed two of its offers counts twice. It's left out if no other message was blamed.
 - Offers that a controller makes in its answer to `stop` are counted, but never sent. `done` is optional there.
-- A controller that exits early, writes a bad line or goes over a limit ends the run, and none of that tick's offers are counted. If several fail in one tick, the first in the bus file is named.
+- A controller that exits early, writes a bad line or goes over a limit ends the run, and none of that tick's offers are counted, nor do stand-ins make any in it. If several fail in one tick, the first in the bus file is named.
 - A pause of the whole run, as by Ctrl-Z, uses up at most a twentieth of `--timeout`, however long it is.
 - A line, with its LF or CR LF, may be 1,024 bytes longer than the longest name and payload that its controller can offer.
 - A sender receives its own message only if it subscribes to it.
@@ -33,4 +34,10 @@
 - A controller that closes its input hears nothing more, which isn't a failure in itself.
 - When a controller exits, the processes that it started have a second to finish its output, and are then killed, with a warning. So its answer to `stop` may take a second more than `--timeout`. In a tick, that second counts against `--timeout`.
 - After a signal, the report's reader has 5 seconds to take the rest of it. A second Ctrl-C ends the program at once.
-- A run, a tick, a deadline and a transmission can each last at most 10^15 microseconds, which is about 31 years.
+- A run, a tick, a deadline, a transmission and each time in a schedule can each last at most 10^15 microseconds, which is about 31 years.
+- A stand-in offers nothing at or after the run's end, not even a retry. `--max-offers` doesn't limit it.
+- A stand-in's message that's due while it has a refusal to retry is offered once, and that serves for both.
+- However long a tick is, a signal ends the run with a report. If stand-ins keep a tick very busy, the run may stop partway through it, and the report is that of a run which ends there.
+- A bad schedule is refused even if its sender runs, and so would ignore it.
+- `--only` may be given more than once, and its names add up. An empty name is an unknown one.
+- A `command` or a part of a schedule can be left out, but can't be `null`. An empty `payload` has no bytes.

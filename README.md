@@ -55,6 +55,8 @@ Only `subscribers` and `queued` are optional. The commands run in the bus file's
 - **Delays.** A delay runs from the offer to the end of its transmission, and is a miss if it's over the deadline. If an offer is overwritten or refused, its clock keeps running until the offer that takes its place is delivered. `>` marks a delay that hadn't ended when the run did.
 - **Blame.** The wire's traffic is blamed for the time in which a late offer had a mailbox, or its sender had none free. From a refusal until that message's next accepted offer, any time with a mailbox free is listed as `no retry after a refusal, though a mailbox was free`. A frame counts once if any part of it is blamed.
 
+A run of refusals shares one clock, even for a `queued` message, since the bus can't tell a retry from a new block. So if two blocks are refused and only one is retried in time, the other is counted as refused, but isn't a miss.
+
 ## Writing a controller
 A controller reads lines on standard input and writes lines on standard output. Its standard error is passed through. TIME is in microseconds from the start, and HEX is the payload, which is left out if it's empty.
 
@@ -71,6 +73,8 @@ At each tick, it reads what has happened since the last one, and then `tick`:
 | `stop TIME` | The run is over. Its input ends here, and it has to exit with 0. |
 
 It answers with any number of `offer NAME HEX` lines, and then `done TIME`, with the tick's time. **It has to flush its output after `done`.** [demo/dash.sh](demo/dash.sh) is a whole controller in a few lines. A run repeats exactly, as long as each controller's answers depend only on what it reads.
+
+When a controller exits, any helpers that it started have a second to finish its output, and are then killed. That only warns, since offers after `stop` can't miss a deadline. Any that a helper still held are left out of the counts.
 
 ## What's proved and what's tested
 These are proved of the simulated bus:
