@@ -83,7 +83,7 @@ pub fn Child.start(network: Network, id: ControllerId, folder: Path, patience: P
     group: :tree(grace),  // Whatever the controller starts ends with it.
   }
 
-  command = network.controllers[id].command
+  command = network.controllers[id].command else panic("a stand-in is never started")
   process = match exec.start(exec.any_program(command[0], command[1..]), options) {
     :started(started) => started
     :not_runnable => fail Fault.cannot_start("{command[0]}: not a program")

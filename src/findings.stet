@@ -56,7 +56,7 @@ pub fn Findings.conclude(edit self, bus: Bus) -> Text {
   }
 
   if @detail.shows_events or (@detail.shows_misses and @has_miss()) { text.add("\n") }
-  text + summary.summarize(bus, @records)
+  text + summary.summarize(bus, @records, @network.controllers)
 }
 
 fn Findings.add_open_delays(edit self, bus: Bus, id: MessageId) -> Text {

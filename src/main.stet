@@ -79,7 +79,7 @@ fn run(network: Network, folder: Path, options: Options) -> u8 {
 
   // The bus that was run is the one that's summarized, even if it stopped early.
   claim not play called or summary.summarize called
-  claim before summary.summarize(bus, _) {
+  claim before summary.summarize(bus, _, _) {
     any play(played, _, _) returned _ { identical(played.bus, bus) }
       or any play(played, _, _) failed _ { identical(played.bus, bus) }
   }

@@ -239,6 +239,17 @@ test "an offer made in reaction to the very last delivery is counted as waiting"
   })
 }
 
+test "a controller with no command stands in, and no process runs for it" {
+  with_tool(() => {
+    write_file("bus.json", bus_file.replace(`"command": ["rear", "-v"], `, ""))
+    script("front", ["offer brake\n"])
+    result = run_command("bus.json --for 1ms")
+    expect result.exit_code == 0 and Exec.calls == [["front"]]
+    expect Exec.stdin_of(0) == "tick 0\naccepted 0 brake\nsent 400 brake\nstop 1000\n"
+    expect result.stdout.contains(" 0\n\nStand-ins: rear\n0 deadlines missed in 1.000 ms.")
+  })
+}
+
 // A controller that offers each of these messages at its millisecond.
 data Sender { name: Text, mailboxes: Int = 1, offers: List<(Int, Text)> }
 

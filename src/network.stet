@@ -16,7 +16,12 @@ pub type Name = Text where is_name(it), "must be made of ASCII letters, digits, 
 pub type CommandLine = List<Text> where not it.is_empty(), "must name a program"
 pub type MailboxCount = Int where it >= 1
 
-pub data Controller { name: Name, command: CommandLine, mailboxes: MailboxCount }
+pub data Controller { name: Name, command: CommandLine?, mailboxes: MailboxCount }
+
+pub Controller is Json { null_is_none = false }
+
+// A stand-in has mailboxes, but no process.
+pub fn Controller.is_stand_in(self) -> Bool { @command is none }
 
 pub data Message {
   name: Name,

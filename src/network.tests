@@ -52,6 +52,7 @@ test "a value that's out of range, or a misspelled field, is named" {
   expect rejection(`"frame_us": 400`, `"frame_us": 0`).contains("timing.frame_us")
   expect rejection(`"mailboxes": 1`, `"mailboxes": 0`).contains("controllers[1].mailboxes")
   expect rejection(`["./dash"]`, "[]").contains("must name a program")
+  expect rejection(`["./dash"]`, "null").contains("controllers[1].command")
   expect rejection(`"log"`, `"a log"`).contains("messages[0].name")
   expect rejection("queued", "queue").contains("queue")
   expect rejection(`"max_bytes": 8`, `"max_bytes": 70000000000000000`)

@@ -3,19 +3,29 @@
 import tasks
 import ./bus { Bus, Event, Offer }
 import ./child { Child, Fault, Patience }
-import ./network { Name, Network }
+import ./network { Controller, ControllerId, Name, Network }
 import ./protocol
 
 pub data ControllerFailed { name: Name, fault: Fault }
 
 pub fn ControllerFailed.describe(self) -> Text { "{@name} {@fault.describe()}" }
 
-// A controller, with the outcome of the last thing that it was asked.
-type Node { name: Name, child: Child, offers: List<Offer> = [], fault: Fault? = none }
+// A controller that runs, with the outcome of the last thing that it was asked.
+type Node {
+  id: ControllerId,
+  name: Name,
+  child: Child,
+  offers: List<Offer> = [],
+  fault: Fault? = none,
+}
   claim @offers == @child.latest_answer
 
 pub type Simulation { pub readonly network: Network, pub readonly bus: Bus, nodes: List<Node> }
-  claim @bus.follows(@network) and @nodes.size == @network.controllers.size
+  claim @bus.follows(@network) and @nodes.size == running_ids(@network.controllers).size
+
+spec fn running_ids(controllers: [Controller]) -> [Int] {
+  range_list(0, controllers.size).filter(id => controllers[id].command is not none)
+}
 
 // Whether these events are the controllers' latest offers, each once, in the bus file's order and
 // then in the order that they were written.
@@ -31,10 +41,11 @@ spec fn are_answers(events: [Event], nodes: [Node], now: Int) -> Bool {
 
 // Whether each controller's news has grown by just what it has to hear of these events.
 spec fn have_heard(nodes: [Node], earlier: [Node], network: Network, events: [Event]) -> Bool {
-  nodes.size == earlier.size and every id, node in nodes {
-    node.child.news.bytes
-      == earlier[id].child.news.bytes
-        + events.flat_map(event => protocol.news_for(id, network, event))
+  nodes.size == earlier.size and every at, node in nodes {
+    node.id == earlier[at].id
+      and node.child.news.bytes
+        == earlier[at].child.news.bytes
+          + events.flat_map(event => protocol.news_for(node.id, network, event))
   }
 }
 
@@ -49,14 +60,20 @@ pub fn Simulation.start(network: Network, folder: Path, patience: Patience) -> S
     every node in result.nodes { node.child.news.is_empty() }
   }
 
+  // Every controller that has a command is started, and no other.
+  claim if succeeds {
+    result.nodes.map(node => Int(node.id)) == running_ids(network.controllers)
+  }
+
   var nodes = List<Node>()
   for id, controller in network.controllers {
+    if controller.is_stand_in() { continue }
     name = controller.name
     child = Child.start(network, id, folder, patience) catch fault {
       fail ControllerFailed { name, fault }
     }
 
-    nodes.push(Node { name, child })
+    nodes.push(Node { id, name, child })
   }
 
   Simulation { network, bus: Bus(network), nodes }
@@ -104,7 +121,7 @@ pub fn Simulation.tick(edit self, end: Int) -> List<Event> {
 fn Simulation.announce(edit self, events: [Event]) {
   claim have_heard(@nodes, old @nodes, @network, events)
 
-  var news: List<Text> = List.filled(@nodes.size, "")
+  var news: List<Text> = List.filled(@network.controllers.size, "")
   for at, event in events {
     invariant every id, lines in news {
       lines.bytes == events[..at].flat_map(earlier => protocol.news_for(id, @network, earlier))
@@ -113,14 +130,7 @@ fn Simulation.announce(edit self, events: [Event]) {
     protocol.announce(@network, event, edit news)
   }
 
-  for at, lines in news {
-    invariant every id, node in @nodes {
-      node.child.news.bytes
-        == (old @nodes)[id].child.news.bytes + if id < at { news[id].bytes } else { [] }
-    }
-
-    @nodes[at].child.tell(lines)
-  }
+  for edit node in @nodes { node.child.tell(news[node.id]) }
 }
 
 fn run_wire(edit bus: Bus, until: Int, edit events: List<Event>) {

@@ -2,7 +2,7 @@
 import unicode { Align }
 import ./bus { Bus }
 import ./delays { Delay }
-import ./network { MessageId }
+import ./network { Controller, MessageId }
 import ./outbox { Outbox }
 import ./report { ms }
 
@@ -51,7 +51,7 @@ pub fn Record.add(edit self, own_id: MessageId, delay: Delay) {
   }
 }
 
-pub fn summarize(bus: Bus, records: [Record]) -> Text {
+pub fn summarize(bus: Bus, records: [Record], controllers: [Controller]) -> Text {
   proved require records.size == bus.outboxes.size
   proved require every id, record in records { record.is_complete(bus, id) }
 
@@ -74,9 +74,13 @@ pub fn summarize(bus: Bus, records: [Record]) -> Text {
   var text = unicode.format_table(rows, alignments)
   if not crowding.is_empty() { text.add("\n{crowding}") }
 
+  text.add("\n")
+  stand_ins = controllers.filter(each => each.is_stand_in()).map(each => "{each.name}")
+  if not stand_ins.is_empty() { text.add("Stand-ins: {stand_ins.join(", ")}\n") }
+
   missed = records.sum(record => record.missed)
   now = bus.meter.now
-  text.add("\n{missed.with_noun("deadline")} missed in {ms(now)}.")
+  text.add("{missed.with_noun("deadline")} missed in {ms(now)}.")
   if now > 0 {
     percent_busy = 100.0 * F64(now - bus.meter.idle) / F64(now)
     text.add(" The wire was busy {percent_busy.to_fixed(1)}% of the time.")

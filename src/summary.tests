@@ -28,6 +28,6 @@ test "rivals are added up over the misses, and the largest are named" {
 }
 
 test "a run that never began has no delays and no load" {
-  text = summarize(Bus(samples.car()), List.filled(3, Record()))
+  text = summarize(Bus(samples.car()), List.filled(3, Record()), samples.car().controllers)
   expect text.ends_with("10.000 ms            -       0\n\n0 deadlines missed in 0.000 ms.\n")
 }
