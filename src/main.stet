@@ -16,6 +16,7 @@ import ./summary
 data Options {
   bus_file: cli.File,
   length: RunLength,                 // how much simulated time to run
+  only: List<Text>,                  // run just these controllers, and let the others stand in
   quiet: Bool,                       // don't explain each missed deadline
   trace: Bool,                       // print every offer and transmission
   timeout: Timeout = 10s,            // the real time that a controller may take over one tick
@@ -25,6 +26,7 @@ data Options {
 Options is cli.Cli {
   bus_file as "BUS_FILE"
   length as "--for DURATION"
+  only as "--only NAME,..."
   timeout as "--timeout DURATION"
 }
 
@@ -118,15 +120,27 @@ fn run(network: Network, folder: Path, options: Options) -> u8 {
   if findings.has_miss() { Exit.missed.code } else { Exit.on_time.code }
 }
 
+fn choose_controllers(take network: Network, only: [Text]) -> Network {
+  claim if only.is_empty() { succeeds and result == old network }
+
+  if not only.is_empty() { network.run_only(only.join(",").split(',').list()) }
+  network
+}
+
 fn main() -> u8 {
   claim every run returned code { result == code }
   claim if result <= 1 { run returned _ or cli.read failed _ }  // The second is for --help.
-  claim after parse(_) returned parsed { run(parsed, _, _) called }
+  claim after parse(_) returned parsed { choose_controllers(parsed, _) called }
+  claim after choose_controllers(_, _) returned chosen { run(chosen, _, _) called }
 
   options = cli.read<Options>("pretendbus") catch e { return cli.report(e) }
   text = io.read(options.bus_file.path()) catch e { return complain(:bad_setup, "{e.unquoted()}") }
-  network = parse(text) catch e {
+  parsed = parse(text) catch e {
     return complain(:bad_setup, "{options.bus_file.text()}: {e.reason}")
+  }
+
+  network = choose_controllers(parsed, options.only) catch e {
+    return complain(:bad_setup, "--only: {e.reason}")
   }
 
   folder: Path = "{options.bus_file.setting().parent_folder()}"

@@ -250,6 +250,36 @@ test "a controller with no command stands in, and no process runs for it" {
   })
 }
 
+test "--only runs just the controllers that it names" {
+  with_tool(() => {
+    script("front", [""])
+    alone = run_command("bus.json --for 1ms --only {each("front", "front,front")}")
+    expect alone.exit_code == 0 and alone.stdout.contains("\nStand-ins: rear\n")
+    expect Exec.calls == [["front"]]
+
+    for name in ["front", "rear"] { script(name, [""]) }
+    both = run_command("bus.json --for 1ms --only {each("front,rear", "front --only rear")}")
+    expect both.exit_code == 0 and not both.stdout.contains("Stand-ins")
+    expect Exec.calls == [["front"], ["rear", "-v"], ["front"]]
+  })
+}
+
+test "--only can't name a controller that's unknown or has no command" {
+  with_tool(() => {
+    write_file("bus.json", bus_file.replace(`"command": ["rear", "-v"], `, ""))
+    (option, reason) = each(
+      ("--only front,rear", "rear has no command"),
+      ("--only front,radio", `"radio" isn't a controller`),
+      ("--only front,", `"" isn't a controller`),
+      ("--only=", `"" isn't a controller`),
+    )
+
+    expect run_command("bus.json --for 1ms {option}")
+      == CommandResult { exit_code: 2, stderr: "pretendbus: --only: {reason}\n" }
+    expect Exec.calls.is_empty()
+  })
+}
+
 // A controller that offers each of these messages at its millisecond.
 data Sender { name: Text, mailboxes: Int = 1, offers: List<(Int, Text)> }
 

@@ -98,3 +98,25 @@ fn BusFile.controller_named(self, name: Str, entry: MessageEntry) -> ControllerI
   @controllers.find_where(controller => controller.name == name)
     else fail Invalid { reason: "{entry.name} names {name}, which isn't a controller" }
 }
+
+// Makes a stand-in of every controller but these, which have to be able to run.
+pub fn Network.run_only(edit self, names: [Str]) {
+  claim @timing == old @timing and @messages == old @messages
+  claim @controllers.size == old @controllers.size
+  claim if succeeds {
+    every id, controller in old @controllers {
+      command = if names.has(controller.name) { controller.command } else { none }
+      @controllers[id] == Controller { ..controller, command }
+    }
+  }
+
+  for name in names {
+    controller = @controllers.first_where(each => each.name == name)
+      else fail Invalid { reason: "\"{name}\" isn't a controller" }
+    if controller.is_stand_in() { fail Invalid { reason: "{name} has no command" } }
+  }
+
+  for edit controller in @controllers {
+    if not names.has(controller.name) { controller.command = none }
+  }
+}
