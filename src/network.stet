@@ -1,4 +1,5 @@
 // The bus file, which describes the wire, the controllers on it and the messages that they send.
+import codec
 import json { Json }
 
 // About 31 years, in microseconds. Times are bounded only so that adding two can't overflow.
@@ -6,6 +7,10 @@ pub const max_time = 1_000_000_000_000_000
 
 // A length of simulated time, in microseconds.
 pub type Span = Int where 1 <= it <= max_time
+pub type Offset = Int where 0 <= it <= max_time
+
+// A stand-in makes its own payloads, so the bus file alone mustn't ask for a huge one.
+const max_scheduled_bytes = 65_535
 
 // Positions in a Network's lists.
 pub type ControllerId = Size
@@ -23,6 +28,13 @@ pub Controller is Json { null_is_none = false }
 // A stand-in has mailboxes, but no process.
 pub fn Controller.is_stand_in(self) -> Bool { @command is none }
 
+// When a message is due: at regular times, or some time after each delivery of another.
+pub type Recurrence =
+  | periodic(first: Offset, interval: Span)
+  | triggered(trigger: MessageId, lag: Offset)
+
+pub data Schedule { recurrence: Recurrence, payload: List<u8> }
+
 pub data Message {
   name: Name,
   priority: Int,  // The lowest number is the most urgent.
@@ -31,6 +43,7 @@ pub data Message {
   max_bytes: Size,
   deadline: Span,
   is_queued: Bool,  // Each offer needs a mailbox of its own, and never overwrites another.
+  schedule: Schedule? = none,  // This is ignored if its sender runs.
 }
 
 pub data Timing { tick_us: Span, frame_us: Span, byte_us: Size }
@@ -49,7 +62,14 @@ data MessageEntry {
   max_bytes: Size,
   deadline_us: Span,
   queued: Bool = false,
+  every_us: Span?,
+  first_us: Offset?,
+  after: Text?,
+  lag_us: Offset?,
+  payload: Text?,
 }
+
+MessageEntry is Json { null_is_none = false }
 
 fn is_name(text: Str) -> Bool {
   not text.is_empty() and text.bytes.all(c => c.is_letter() or c.is_digit() or c is '_' | '-' | '.')
@@ -91,7 +111,61 @@ fn BusFile.resolve(self, entry: MessageEntry) -> Message {
     max_bytes: entry.max_bytes,
     deadline: entry.deadline_us,
     is_queued: entry.queued,
+    schedule: @schedule(entry),
   }
+}
+
+fn MessageEntry.invalid(self, complaint: Str) -> Invalid {
+  Invalid { reason: "{@name} {complaint}" }
+}
+
+fn BusFile.schedule(self, entry: MessageEntry) -> Schedule? {
+  recurrence = @recurrence(entry) else {
+    if entry.payload is not none {
+      fail entry.invalid("has a payload, but no every_us or after")
+    }
+
+    return none
+  }
+
+  if entry.max_bytes > max_scheduled_bytes {
+    fail entry.invalid("has a schedule, so its max_bytes can't be over {max_scheduled_bytes}")
+  }
+
+  hex = entry.payload
+    else return Schedule { recurrence, payload: List.filled(entry.max_bytes, u8(0)) }
+  payload =
+    codec.from_hex(hex) else fail entry.invalid("has a payload that isn't pairs of hex digits")
+  if payload.size > entry.max_bytes { fail entry.invalid("has a payload that's over max_bytes") }
+  Schedule { recurrence, payload }
+}
+
+fn BusFile.recurrence(self, entry: MessageEntry) -> Recurrence? {
+  if entry.first_us is not none and entry.every_us is none {
+    fail entry.invalid("has first_us, but no every_us")
+  }
+
+  if entry.lag_us is not none and entry.after is none {
+    fail entry.invalid("has lag_us, but no after")
+  }
+
+  match (entry.every_us, entry.after) {
+    (some(_), some(_)) => fail entry.invalid("has both every_us and after")
+    (some(interval), none) => :periodic(first: entry.first_us else 0, interval: interval)
+    (none, some(name)) => :triggered(trigger: @trigger_named(name, entry), lag: entry.lag_us else 0)
+    (none, none) => none
+  }
+}
+
+fn BusFile.trigger_named(self, name: Str, entry: MessageEntry) -> MessageId {
+  trigger = @messages.first_where(message => message.name == name)
+    else fail entry.invalid("comes after \"{name}\", which isn't a message")
+  if not trigger.subscribers.has(entry.sender) {
+    fail entry.invalid("comes after {name}, which {entry.sender} doesn't subscribe to")
+  }
+
+  // This is its position once the messages are sorted.
+  @messages.count(message => message.priority < trigger.priority)
 }
 
 fn BusFile.controller_named(self, name: Str, entry: MessageEntry) -> ControllerId {

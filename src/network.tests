@@ -59,6 +59,64 @@ test "a value that's out of range, or a misspelled field, is named" {
     .starts_with("log could occupy")
 }
 
+// The sample's `log` has these fields too.
+fn scheduled(fields: Str) -> Schedule? {
+  parse(sample.replace(`"queued": true`, fields)).messages[1].schedule
+}
+
+fn bad_schedule(fields: Str) -> Text { rejection(`"queued": true`, fields) }
+
+test "a schedule is read, with its defaults" {
+  zeros = List.filled(8, u8(0))
+  expect scheduled(`"queued": true`) is none
+  expect scheduled(`"every_us": 5`) == Schedule { recurrence: :periodic(0, 5), payload: zeros }
+  expect scheduled(`"every_us": 5, "first_us": 7, "payload": "0aFF"`)
+    == Schedule { recurrence: :periodic(7, 5), payload: [10, 255] }
+
+  // brake is the second in the file, but the most urgent.
+  expect scheduled(`"after": "brake"`) == Schedule { recurrence: :triggered(0, 0), payload: zeros }
+  expect scheduled(`"after": "brake", "lag_us": 9, "payload": ""`)
+    == Schedule { recurrence: :triggered(0, 9), payload: [] }
+}
+
+test "a schedule that makes no sense is rejected, and its message is named" {
+  expect bad_schedule(`"every_us": 5, "after": "brake"`) == "log has both every_us and after"
+  expect bad_schedule(each(`"first_us": 0`, `"first_us": 0, "after": "brake"`))
+    == "log has first_us, but no every_us"
+  expect bad_schedule(each(`"lag_us": 0`, `"lag_us": 0, "every_us": 5`))
+    == "log has lag_us, but no after"
+  expect bad_schedule(`"payload": ""`) == "log has a payload, but no every_us or after"
+  expect bad_schedule(`"after": "a horn"`) == `log comes after "a horn", which isn't a message`
+  expect bad_schedule(`"after": "log"`) == "log comes after log, which dash doesn't subscribe to"
+}
+
+test "a payload has to be hex that fits" {
+  start = `"every_us": 5, "payload": `
+  expect bad_schedule("{start}\"{each("0", "zz", "0x00", "00 00", " 00 ", "+1", "é")}\"")
+    == "log has a payload that isn't pairs of hex digits"
+  expect bad_schedule("{start}\"{"ab".repeat(8)}\"") == "accepted"
+  expect bad_schedule("{start}\"{"ab".repeat(9)}\"") == "log has a payload that's over max_bytes"
+}
+
+test "a schedule's times and size have limits" {
+  (others, field, least) = each(
+    (`"queued": true`, "every_us", 1),
+    (`"every_us": 1`, "first_us", 0),
+    (`"after": "brake"`, "lag_us", 0),
+  )
+
+  start = "{others}, \"{field}\": "
+  expect bad_schedule("{start}{each(least, max_time)}") == "accepted"
+  for value in ["{least - 1}", "{max_time + 1}", "1.5", "null"] {
+    expect bad_schedule("{start}{value}").contains("messages[0].{field}")
+  }
+
+  expect rejection(`"max_bytes": 8`, `"max_bytes": 65536`) == "accepted"
+  expect rejection(`"max_bytes": 8`, `"max_bytes": 65535, "every_us": 1`) == "accepted"
+  expect rejection(`"max_bytes": 8`, `"max_bytes": 65536, "every_us": 1, "payload": ""`)
+    == "log has a schedule, so its max_bytes can't be over 65535"
+}
+
 test "a repeat is found wherever it is in the list" (numbers: List<u8>) {
   values = numbers.map(number => "{number % 8}")
   if values.any(value => values.count(other => other == value) > 1) {
