@@ -491,6 +491,246 @@ test "a long queue that's starved for the longest run is still reported" {
   })
 }
 
+test "a stand-in offers between ticks, and competes for a wire that has just come free" {
+  file = `
+    {
+      "timing": {"tick_us": 1000, "frame_us": 400, "byte_us": 100},
+      "controllers": [
+        {"name": "engine", "command": ["engine"], "mailboxes": 2},
+        {"name": "brakes", "mailboxes": 1}
+      ],
+      "messages": [
+        {"name": "wheel", "priority": 10, "sender": "brakes", "max_bytes": 2, "deadline_us": 1000,
+         "every_us": 1300, "first_us": 400},
+        {"name": "torque", "priority": 20, "sender": "engine", "max_bytes": 0, "deadline_us": 1000},
+        {"name": "rpm", "priority": 30, "sender": "engine", "max_bytes": 0, "deadline_us": 1000},
+        {"name": "fault", "priority": 40, "sender": "brakes", "max_bytes": 0, "deadline_us": 1000}
+      ]
+    }
+    `
+  stdout = """
+        0.000 ms  accepted   torque
+        0.000 ms  accepted   rpm
+        0.000 ms  started    torque
+        0.400 ms  delivered  torque
+        0.400 ms  accepted   wheel 0000
+        0.400 ms  started    wheel 0000
+        1.000 ms  delivered  wheel 0000
+        1.000 ms  started    rpm
+        1.400 ms  delivered  rpm
+    MISSED rpm: offered at 0.000 ms, delivered after 1.400 ms, deadline 1.000 ms
+        0.600 ms  outranked by wheel (1 frame)
+        0.400 ms  outranked by torque (1 frame)
+        0.400 ms  sending rpm itself (1 frame)
+        1.700 ms  accepted   wheel 0000
+        1.700 ms  started    wheel 0000
+        2.300 ms  delivered  wheel 0000
+
+    message  priority  offered  delivered  overwritten  refused  waiting  deadline  worst delay  missed
+    wheel          10        2          2            0        0        0  1.000 ms     0.600 ms       0
+    torque         20        1          1            0        0        0  1.000 ms     0.400 ms       0
+    rpm            30        1          1            0        0        0  1.000 ms     1.400 ms       1
+    fault          40        0          0            0        0        0  1.000 ms            -       0
+
+    rpm was crowded out by wheel (0.600 ms), torque (0.400 ms)
+
+    Stand-ins: brakes
+    1 deadline missed in 3.000 ms. The wire was busy 66.7% of the time.
+
+    """
+  with_tool(() => {
+    write_file("bus.json", file)
+    script("engine", ["offer torque\noffer rpm\n", "", ""])
+    expect run_command("bus.json --for 3ms --trace") == CommandResult { exit_code: 1, stdout }
+  })
+}
+
+test "each delivery makes a message due after it, in the bus file's order of controllers" {
+  file = `
+    {
+      "timing": {"tick_us": 1000, "frame_us": 200, "byte_us": 0},
+      "controllers": [
+        {"name": "gateway", "mailboxes": 2},
+        {"name": "dash", "command": ["dash"], "mailboxes": 2},
+        {"name": "engine", "mailboxes": 1}
+      ],
+      "messages": [
+        {"name": "ask", "priority": 30, "sender": "dash", "max_bytes": 0, "deadline_us": 2000,
+         "queued": true, "subscribers": ["gateway"]},
+        {"name": "relay", "priority": 20, "sender": "gateway", "max_bytes": 4, "deadline_us": 2000,
+         "after": "ask", "lag_us": 800, "payload": "0a0b", "subscribers": ["engine"]},
+        {"name": "reply", "priority": 10, "sender": "engine", "max_bytes": 0, "deadline_us": 2000,
+         "after": "relay"},
+        {"name": "beep", "priority": 40, "sender": "dash", "max_bytes": 0, "deadline_us": 2000}
+      ]
+    }
+    `
+  stdout = """
+        0.000 ms  accepted   ask
+        0.000 ms  accepted   ask
+        0.000 ms  started    ask
+        0.200 ms  delivered  ask
+        0.200 ms  started    ask
+        0.400 ms  delivered  ask
+        1.000 ms  accepted   relay 0a0b
+        1.000 ms  accepted   beep
+        1.000 ms  started    relay 0a0b
+        1.200 ms  delivered  relay 0a0b
+        1.200 ms  accepted   relay 0a0b
+        1.200 ms  accepted   reply
+        1.200 ms  started    reply
+        1.400 ms  delivered  reply
+        1.400 ms  started    relay 0a0b
+        1.600 ms  delivered  relay 0a0b
+        1.600 ms  accepted   reply
+        1.600 ms  started    reply
+        1.800 ms  delivered  reply
+        1.800 ms  started    beep
+        2.000 ms  delivered  beep
+
+    message  priority  offered  delivered  overwritten  refused  waiting  deadline  worst delay  missed
+    reply          10        2          2            0        0        0  2.000 ms     0.200 ms       0
+    relay          20        2          2            0        0        0  2.000 ms     0.400 ms       0
+    ask            30        2          2            0        0        0  2.000 ms     0.400 ms       0
+    beep           40        1          1            0        0        0  2.000 ms     1.000 ms       0
+
+    Stand-ins: gateway, engine
+    0 deadlines missed in 3.000 ms. The wire was busy 46.7% of the time.
+
+    """
+  with_tool(() => {
+    write_file("bus.json", file)
+    script("dash", ["offer ask\noffer ask\n", "offer beep\n", ""])
+    expect run_command("bus.json --for 3ms --trace") == CommandResult { exit_code: 0, stdout }
+  })
+}
+
+test "--only puts the others on their schedules, and one that runs ignores its own" {
+  file = `
+    {
+      "timing": {"tick_us": 1000, "frame_us": 500, "byte_us": 0},
+      "controllers": [
+        {"name": "radio", "command": ["radio"], "mailboxes": 1},
+        {"name": "engine", "command": ["engine"], "mailboxes": 1},
+        {"name": "brakes", "command": ["./not-built"], "mailboxes": 1}
+      ],
+      "messages": [
+        {"name": "skid", "priority": 10, "sender": "brakes", "max_bytes": 0, "deadline_us": 2000,
+         "every_us": 2000, "first_us": 1250},
+        {"name": "torque", "priority": 20, "sender": "engine", "max_bytes": 0, "deadline_us": 1000,
+         "every_us": 500},
+        {"name": "song", "priority": 90, "sender": "radio", "max_bytes": 0, "deadline_us": 5000,
+         "every_us": 3000, "first_us": 900}
+      ]
+    }
+    `
+  stdout = """
+    MISSED torque: offered at 1.000 ms, delivered after 1.400 ms, deadline 1.000 ms
+        0.500 ms  outranked by skid (1 frame)
+        0.500 ms  sending torque itself (1 frame)
+        0.400 ms  blocked by song (1 frame)
+
+    message  priority  offered  delivered  overwritten  refused  waiting  deadline  worst delay  missed
+    skid           10        2          2            0        0        0  2.000 ms     0.650 ms       0
+    torque         20        1          1            0        0        0  1.000 ms     1.400 ms       1
+    song           90        2          1            0        0        1  5.000 ms     0.500 ms       0
+
+    torque was crowded out by skid (0.500 ms), song (0.400 ms)
+
+    Stand-ins: radio, brakes
+    1 deadline missed in 4.000 ms. The wire was busy 52.5% of the time.
+
+    """
+  with_tool(() => {
+    write_file("bus.json", file)
+    script("engine", ["", "offer torque\n", "", ""])
+    expect run_command("bus.json --for 4ms --only engine") == CommandResult { exit_code: 1, stdout }
+    expect Exec.calls == [["engine"]]
+  })
+}
+
+test "a running subscriber receives a stand-in's message with its next tick" {
+  file = `
+    {
+      "timing": {"tick_us": 1000, "frame_us": 300, "byte_us": 0},
+      "controllers": [
+        {"name": "brakes", "mailboxes": 1},
+        {"name": "engine", "command": ["engine"], "mailboxes": 1}
+      ],
+      "messages": [
+        {"name": "skid", "priority": 10, "sender": "brakes", "max_bytes": 1, "deadline_us": 1000,
+         "every_us": 2000, "first_us": 700, "payload": "7f", "subscribers": ["engine"]},
+        {"name": "cut", "priority": 20, "sender": "engine", "max_bytes": 0, "deadline_us": 1000}
+      ]
+    }
+    `
+  stdout = """
+        0.700 ms  accepted   skid 7f
+        0.700 ms  started    skid 7f
+        1.000 ms  delivered  skid 7f
+        1.000 ms  accepted   cut
+        1.000 ms  started    cut
+        1.300 ms  delivered  cut
+        2.700 ms  accepted   skid 7f
+        2.700 ms  started    skid 7f
+        3.000 ms  delivered  skid 7f
+        3.000 ms  accepted   cut
+        3.000 ms  started    cut
+        3.300 ms  delivered  cut
+
+    message  priority  offered  delivered  overwritten  refused  waiting  deadline  worst delay  missed
+    skid           10        2          2            0        0        0  1.000 ms     0.300 ms       0
+    cut            20        2          2            0        0        0  1.000 ms     0.300 ms       0
+
+    Stand-ins: brakes
+    0 deadlines missed in 4.000 ms. The wire was busy 30.0% of the time.
+
+    """
+  with_tool(() => {
+    write_file("bus.json", file)
+    script("engine", ["", "offer cut\n", "", "offer cut\n"])
+    expect run_command("bus.json --for 4ms --trace") == CommandResult { exit_code: 0, stdout }
+    expect Exec.stdin_of(0) == """
+      tick 0
+      received 1000 skid 7f
+      tick 1000
+      accepted 1000 cut
+      sent 1300 cut
+      tick 2000
+      received 3000 skid 7f
+      tick 3000
+      accepted 3000 cut
+      sent 3300 cut
+      stop 4000
+
+      """
+  })
+}
+
+test "a bad schedule is refused even if its sender runs" {
+  file = `
+    {
+      "timing": {"tick_us": 1000, "frame_us": 300, "byte_us": 0},
+      "controllers": [
+        {"name": "dash", "command": ["dash"], "mailboxes": 1},
+        {"name": "gateway", "command": ["gateway"], "mailboxes": 1}
+      ],
+      "messages": [
+        {"name": "ask", "priority": 10, "sender": "dash", "max_bytes": 0, "deadline_us": 1000},
+        {"name": "relay", "priority": 20, "sender": "gateway", "max_bytes": 0, "deadline_us": 1000,
+         "after": "ask"}
+      ]
+    }
+    `
+  with_tool(() => {
+    write_file("bus.json", file)
+    expect run_command("bus.json --for 1ms") == CommandResult {
+      exit_code: 2,
+      stderr: "pretendbus: bus.json: relay comes after ask, which gateway doesn't subscribe to\n",
+    }
+  })
+}
+
 // Three controllers and four messages, with times so short that many things tie.
 fn random_network(edit rng: random.Rng) -> Network {
   timing = Timing { tick_us: 1 + rng.below(6), frame_us: 1 + rng.below(2), byte_us: rng.below(2) }

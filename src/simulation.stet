@@ -5,6 +5,7 @@ import ./bus { Bus, Event, Offer }
 import ./child { Child, Fault, Patience }
 import ./network { Controller, ControllerId, Name, Network }
 import ./protocol
+import ./stand_ins { StandIns }
 
 pub data ControllerFailed { name: Name, fault: Fault }
 
@@ -20,7 +21,12 @@ type Node {
 }
   claim @offers == @child.latest_answer
 
-pub type Simulation { pub readonly network: Network, pub readonly bus: Bus, nodes: List<Node> }
+pub type Simulation {
+  pub readonly network: Network,
+  pub readonly bus: Bus,
+  nodes: List<Node>,
+  stand_ins: StandIns,
+}
   claim @bus.follows(@network) and @nodes.size == running_ids(@network.controllers).size
 
 spec fn running_ids(controllers: [Controller]) -> [Int] {
@@ -76,7 +82,7 @@ pub fn Simulation.start(network: Network, folder: Path, patience: Patience) -> S
     nodes.push(Node { id, name, child })
   }
 
-  Simulation { network, bus: Bus(network), nodes }
+  Simulation { network, bus: Bus(network), nodes, stand_ins: StandIns(network) }
 }
 
 // Collects one tick's offers, and runs the wire to the next tick, or to `end` if that's sooner.
@@ -112,9 +118,21 @@ pub fn Simulation.tick(edit self, end: Int) -> List<Event> {
   now = @bus.meter.now
   ask_all(edit @nodes, (edit node) => node.offers = node.child.tick(now))
 
-  var events = @take_offers()
-  run_wire(edit @bus, min(now + @network.timing.tick_us, end), edit events)
+  var events = @take_tick_offers()
+  @run_wire(min(now + @network.timing.tick_us, end), edit events)
   @announce(events)
+  events
+}
+
+// Takes the answers and the stand-ins' offers, in the bus file's order of controllers.
+fn Simulation.take_tick_offers(edit self) -> List<Event> {
+  var events = List<Event>(), turn: Size = 0
+  for node in @nodes {
+    turn = @stand_ins.offer_before(node.id, turn, edit @bus, edit events)
+    for offer in node.offers { events.push(@bus.offer(offer)) }
+  }
+
+  @stand_ins.offer_from(turn, edit @bus, edit events)
   events
 }
 
@@ -133,16 +151,13 @@ fn Simulation.announce(edit self, events: [Event]) {
   for edit node in @nodes { node.child.tell(news[node.id]) }
 }
 
-fn run_wire(edit bus: Bus, until: Int, edit events: List<Event>) {
-  claim every network: Network {
-    if (old bus).follows(network) { bus.follows(network) }
+// Runs the wire once this microsecond's offers have been made, with the stand-ins' on the way.
+fn Simulation.run_wire(edit self, until: Int, edit events: List<Event>) {
+  loop {
+    @stand_ins.run_wire(edit @bus, until, edit events)
+    if @bus.meter.now == until { return }
+    @stand_ins.offer_from(0, edit @bus, edit events)
   }
-
-  claim bus.meter.now == until and (old events).is_prefix_of(events)
-  claim bus.history == old bus.history + events[old events.size..]
-  claim every event in events[old events.size..] { event.kind is not :offered(_) }
-
-  while bus.step(until) is some(event) { events.push(event) }
 }
 
 // Tells the controllers that the run is over, and waits for them to exit. Any last offers are
@@ -163,10 +178,10 @@ pub fn Simulation.finish(edit self) -> List<Event> {
 
   now = @bus.meter.now
   ask_all(edit @nodes, (edit node) => node.offers = node.child.finish(now))
-  @take_offers()
+  @take_last_offers()
 }
 
-fn Simulation.take_offers(edit self) -> List<Event> {
+fn Simulation.take_last_offers(edit self) -> List<Event> {
   claim @bus.history == old @bus.history + result and @bus.meter.now == old @bus.meter.now
   claim are_answers(result, @nodes, @bus.meter.now)
 
