@@ -229,6 +229,12 @@ pub fn Bus.offer(edit self, offer: Offer) -> Event uses nothing {
   event
 }
 
+// Whether this message's latest offer was refused, and its sender has a mailbox free now.
+pub fn Bus.can_retry(self, message: MessageId) -> Bool {
+  outbox = @outboxes[message]
+  outbox.refused_wait is not none and not @senders[outbox.message.sender].is_full()
+}
+
 fn Bus.room(self, controller: ControllerId) -> Room {
   claim (result is :free) == (held_by(@outboxes, controller) < @senders[controller].mailboxes)
 

@@ -731,6 +731,122 @@ test "a bad schedule is refused even if its sender runs" {
   })
 }
 
+test "a stand-in retries as a mailbox comes free, most urgent first" {
+  file = `
+    {
+      "timing": {"tick_us": 1000, "frame_us": 300, "byte_us": 0},
+      "controllers": [
+        {"name": "body", "mailboxes": 1}
+      ],
+      "messages": [
+        {"name": "seat", "priority": 30, "sender": "body", "max_bytes": 0, "deadline_us": 1000,
+         "every_us": 5000},
+        {"name": "lamp", "priority": 20, "sender": "body", "max_bytes": 0, "deadline_us": 1000,
+         "every_us": 5000},
+        {"name": "door", "priority": 10, "sender": "body", "max_bytes": 0, "deadline_us": 1000,
+         "every_us": 600}
+      ]
+    }
+    `
+  stdout = """
+        0.000 ms  accepted   door
+        0.000 ms  refused    lamp
+        0.000 ms  refused    seat
+        0.000 ms  started    door
+        0.300 ms  delivered  door
+        0.300 ms  accepted   lamp
+        0.300 ms  started    lamp
+        0.600 ms  delivered  lamp
+        0.600 ms  accepted   door
+        0.600 ms  started    door
+        0.900 ms  delivered  door
+        0.900 ms  accepted   seat
+        0.900 ms  started    seat
+        1.200 ms  delivered  seat
+    MISSED seat: offered at 0.000 ms, delivered after 1.200 ms, deadline 1.000 ms
+        0.600 ms  outranked by door (2 frames)
+        0.300 ms  outranked by lamp (1 frame)
+        0.300 ms  sending seat itself (1 frame)
+        refused 1 time, first when body's mailboxes held 1 door
+        1.200 ms  accepted   door
+        1.200 ms  started    door
+        1.500 ms  delivered  door
+        1.800 ms  accepted   door
+        1.800 ms  started    door
+
+    message  priority  offered  delivered  overwritten  refused  waiting  deadline  worst delay  missed
+    door           10        4          3            0        0        1  1.000 ms     0.300 ms       0
+    lamp           20        2          1            0        1        0  1.000 ms     0.600 ms       0
+    seat           30        2          1            0        1        0  1.000 ms     1.200 ms       1
+
+    seat was crowded out by door (0.600 ms), lamp (0.300 ms)
+
+    Stand-ins: body
+    1 deadline missed in 2.000 ms. The wire was busy 85.0% of the time.
+
+    """
+  with_tool(() => {
+    write_file("bus.json", file)
+    expect run_command("bus.json --for 2ms --trace") == CommandResult { exit_code: 1, stdout }
+  })
+}
+
+test "a stand-in's offers overwrite and queue, and an accepted one settles the refusals" {
+  file = `
+    {
+      "timing": {"tick_us": 1000, "frame_us": 700, "byte_us": 0},
+      "controllers": [
+        {"name": "camera", "mailboxes": 2},
+        {"name": "logger", "mailboxes": 1}
+      ],
+      "messages": [
+        {"name": "frame", "priority": 10, "sender": "camera", "max_bytes": 0, "deadline_us": 2000,
+         "every_us": 300, "first_us": 100},
+        {"name": "log", "priority": 20, "sender": "logger", "max_bytes": 0, "deadline_us": 1500,
+         "every_us": 400, "queued": true}
+      ]
+    }
+    `
+  stdout = """
+        0.000 ms  accepted   log
+        0.000 ms  started    log
+        0.100 ms  accepted   frame
+        0.400 ms  overwrote  frame
+        0.400 ms  refused    log
+        0.700 ms  delivered  log
+        0.700 ms  overwrote  frame
+        0.700 ms  accepted   log
+        0.700 ms  started    frame
+        0.800 ms  refused    log
+        1.000 ms  accepted   frame
+        1.200 ms  refused    log
+        1.300 ms  overwrote  frame
+        1.400 ms  delivered  frame
+        1.400 ms  started    frame
+        1.600 ms  accepted   frame
+        1.600 ms  refused    log
+        1.900 ms  overwrote  frame
+    MISSED log: offered at 0.400 ms, still undelivered after 1.600 ms, deadline 1.500 ms
+        1.300 ms  outranked by frame (2 frames)
+        0.300 ms  sending log itself (1 frame)
+        refused 1 time, first when logger's mailboxes held 1 log
+
+    message  priority  offered  delivered  overwritten  refused  waiting  deadline  worst delay  missed
+    frame          10        7          1            4        0        2  2.000 ms     1.300 ms       0
+    log            20        6          1            0        4        1  1.500 ms    >1.600 ms       1
+
+    log was crowded out by frame (1.300 ms)
+
+    Stand-ins: camera, logger
+    1 deadline missed in 2.000 ms. The wire was busy 100.0% of the time.
+
+    """
+  with_tool(() => {
+    write_file("bus.json", file)
+    expect run_command("bus.json --for 2ms --trace") == CommandResult { exit_code: 1, stdout }
+  })
+}
+
 // Three controllers and four messages, with times so short that many things tie.
 fn random_network(edit rng: random.Rng) -> Network {
   timing = Timing { tick_us: 1 + rng.below(6), frame_us: 1 + rng.below(2), byte_us: rng.below(2) }

@@ -50,7 +50,8 @@ pub fn StandIns.offer_from(edit self, first: Size, edit bus: Bus, edit events: L
 }
 
 fn Scheduled.take_turn(edit self, edit bus: Bus, edit events: List<Event>) {
-  if @timer.take_due(bus.meter.now) { events.push(bus.offer(@offer)) }
+  is_due = @timer.take_due(bus.meter.now)
+  if is_due or bus.can_retry(@offer.message) { events.push(bus.offer(@offer)) }
 }
 
 // Runs the wire to `until`, or to the next microsecond at which a stand-in may have an offer.
@@ -63,7 +64,7 @@ pub fn StandIns.run_wire(edit self, edit bus: Bus, until: Int, edit events: List
   while bus.step(pause) is some(event) {
     events.push(event)
 
-    // A delivery may make a message due, so the wire isn't given out again before the offers.
+    // A delivery frees a mailbox and may make a message due. Those offers compete for the wire.
     if event.kind is :delivered(_) and not @turns.is_empty() {
       for edit turn in @turns { turn.timer.note_delivery(event.message, event.at) }
       return
