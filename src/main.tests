@@ -7,7 +7,7 @@ import unix { SignalKind }
 import server/scenarios { CommandResult, run_command, start_command, write_file }
 import ./model { Model }
 import ./model_text
-import ./network { Controller, Message, Timing }
+import ./network { Controller, Message, Recurrence, Schedule, Timing }
 
 with scenarios
 
@@ -293,6 +293,11 @@ data Entry {
   max_bytes: Int = 0,
   deadline_us: Int = 5000,
   queued: Bool = false,
+  every_us: Int? = none,
+  first_us: Int? = none,
+  after: Text? = none,
+  lag_us: Int? = none,
+  payload: Text? = none,
 }
 
 const skid = Entry { name: "skid", priority: 0, sender: "brakes" }
@@ -877,16 +882,41 @@ fn random_network(edit rng: random.Rng) -> Network {
   network
 }
 
+fn random_schedule(network: Network, id: Size, edit rng: random.Rng) -> Schedule? {
+  if rng.below(6) == 0 { return none }
+
+  trigger = rng.below(4)
+  is_heard = network.messages[trigger].subscribers.has(network.messages[id].sender)
+  recurrence: Recurrence = if is_heard {
+    :triggered(trigger, rng.below(2) * rng.below(8))
+  } else {
+    :periodic(rng.below(4), 1 + rng.below(8))
+  }
+
+  Schedule { recurrence, payload: List.filled(rng.below(3), u8.wrap(0xa0 + id)) }
+}
+
+fn Entry.with_schedule(take self, schedule: Schedule?) -> Entry {
+  Schedule { recurrence, payload: bytes } = schedule else return self
+  payload = codec.hex(bytes)
+  match recurrence {
+    :periodic(first_us, every_us) => Entry { ..self, first_us, every_us, payload }
+    :triggered(trigger, lag_us) => Entry { ..self, after: "m{trigger}", lag_us, payload }
+  }
+}
+
 fn write_shuffled(network: Network, edit rng: random.Rng) {
-  var messages = network.messages.map(message => Entry {
-    name: message.name,
-    priority: message.priority,
-    sender: "c{message.sender}",
-    subscribers: message.subscribers.map(id => "c{id}"),
-    max_bytes: message.max_bytes,
-    deadline_us: message.deadline,
-    queued: message.is_queued,
-  })
+  var messages = network.messages.map(
+    message => Entry {
+      name: message.name,
+      priority: message.priority,
+      sender: "c{message.sender}",
+      subscribers: message.subscribers.map(id => "c{id}"),
+      max_bytes: message.max_bytes,
+      deadline_us: message.deadline,
+      queued: message.is_queued,
+    }.with_schedule(message.schedule)
+  )
 
   rng.shuffle(edit messages)
   file = BusFile { timing: network.timing, controllers: network.controllers, messages }
@@ -902,7 +932,7 @@ data Rehearsal {
   announced: Size = 0,  // How much of the model's log the controllers have been told.
 }
 
-// Each controller answers this prompt with some offers, and pauses before each line.
+// Each controller that runs answers this prompt with some offers, and pauses before each line.
 fn Rehearsal.ask(edit self, verb: Str) {
   now = @model.history.size
   for id in 0..3 {
@@ -912,6 +942,11 @@ fn Rehearsal.ask(edit self, verb: Str) {
   @announced = @model.log.size
 
   for id in 0..3 {
+    if @model.network.controllers[id].command is none {
+      if verb == "tick" { @model.stand_in(id) }
+      continue
+    }
+
     var lines = List<Text>()
     for _ in 0..@rng.below(5) {
       message = @rng.below(4)
@@ -933,40 +968,74 @@ fn without_layout(text: Str) -> List<Text> {
   text.lines().filter(line => not line.is_blank()).map(line => line.words().list().join(" "))
 }
 
+// If `breaks` is true, a controller that runs writes a bad line at some point.
+fn expect_as_modeled(network: Network, take rng: random.Rng, breaks: Bool) {
+  write_shuffled(network, edit rng)
+  running = [0, 1, 2].filter(id => network.controllers[id].command is not none)
+  end = 1 + rng.below(24)
+  culprit: Int? = if breaks and not running.is_empty() {
+    running[rng.below(running.size)]
+  } else {
+    none
+  }
+
+  last = if culprit is none { end } else { rng.below(end + 1) }
+
+  var rehearsal = Rehearsal { model: Model { network }, rng }
+  while rehearsal.model.history.size < last {
+    rehearsal.ask("tick")
+    rehearsal.model.pass_microsecond()
+    while rehearsal.model.history.size < end
+        and rehearsal.model.history.size % network.timing.tick_us > 0 {
+      for id in 0..3 { rehearsal.model.stand_in(id) }
+      rehearsal.model.pass_microsecond()
+    }
+  }
+
+  // If a controller writes a bad line in place of its last `done`, nobody's last offers count.
+  completed = rehearsal.model
+  rehearsal.ask(if completed.history.size < end { "tick" } else { "stop" })
+  expected = if culprit is none { rehearsal.model } else { completed }
+  for id in running {
+    var steps = rehearsal.scripts[id]
+    if id == culprit { steps[steps.size - 1] = :stdout("oops\n") }
+    Exec.register_once("c{id}", Script { steps: steps + [ScriptStep.read_to_end] })
+  }
+
+  result = run_command("bus.json --for {end}us --trace")
+  expect without_layout(result.stdout) == without_layout(model_text.report(expected))
+  expect Exec.calls.size == running.size
+  for process, id in running { expect Exec.stdin_of(process) == rehearsal.inputs[id] }
+  if culprit is some(id) {
+    expect result.exit_code == 3 and result.stderr.contains("c{id} wrote \"oops\"")
+  } else {
+    expect result.exit_code == min(model_text.missed(expected), 1) and result.stderr == ""
+  }
+
+  // Whatever the model says, a stand-in is never late for want of a retry.
+  for miss in result.stdout.split_text("MISSED m").list()[1..] {
+    sender = network.messages[miss[..1].to_int() else panic("its name has a digit")].sender
+    expect running.has(sender) or not miss.contains("no retry")
+  }
+}
+
 test "a whole run agrees with the model, however the controllers race" (seed: u32, breaks: Bool) {
   with_tool(() => {
     var rng = random.new(seed)
     network = random_network(edit rng)
-    write_shuffled(network, edit rng)
-    end = 1 + rng.below(24)
-    last = if breaks { rng.below(end + 1) } else { end }
-    culprit = rng.below(3)
+    expect_as_modeled(network, rng, breaks)
+  })
+}
 
-    var rehearsal = Rehearsal { model: Model { network }, rng }
-    while rehearsal.model.history.size < last {
-      rehearsal.ask("tick")
-      for _ in 0..min(network.timing.tick_us, end - rehearsal.model.history.size) {
-        rehearsal.model.pass_microsecond()
-      }
+test "a whole run with stand-ins agrees with the model" (seed: u32, breaks: Bool) {
+  with_tool(() => {
+    var rng = random.new(seed)
+    var network = random_network(edit rng)
+    for id in 0..4 {
+      network.messages[id].schedule = random_schedule(network, id, edit rng)
     }
 
-    // If a controller writes a bad line in place of its last `done`, nobody's last offers count.
-    completed = rehearsal.model
-    rehearsal.ask(if completed.history.size < end { "tick" } else { "stop" })
-    expected = if breaks { completed } else { rehearsal.model }
-    for id, planned in rehearsal.scripts {
-      var steps = planned
-      if breaks and id == culprit { steps[steps.size - 1] = :stdout("oops\n") }
-      Exec.register_once("c{id}", Script { steps: steps + [ScriptStep.read_to_end] })
-    }
-
-    result = run_command("bus.json --for {end}us --trace")
-    expect without_layout(result.stdout) == without_layout(model_text.report(expected))
-    for id, input in rehearsal.inputs { expect Exec.stdin_of(id) == input }
-    if breaks {
-      expect result.exit_code == 3 and result.stderr.contains("c{culprit} wrote \"oops\"")
-    } else {
-      expect result.exit_code == min(model_text.missed(expected), 1) and result.stderr == ""
-    }
+    for _ in 0..=rng.below(4) { network.controllers[rng.below(3)].command = none }
+    expect_as_modeled(network, rng, breaks)
   })
 }

@@ -71,6 +71,31 @@ pub fn Model.offer(edit self, message: Size, payload: List<u8>) {
   @note(verb, @entries[@entries.size - 1])
 }
 
+fn Model.is_due(self, message: Message) -> Bool {
+  now = @history.size
+  match message.schedule?.recurrence {
+    some(:periodic(first, interval)) => now >= first and (now - first) % interval == 0
+    some(:triggered(trigger, lag)) =>
+      @deliveries.any(delivery => delivery.message == trigger and delivery.at + lag == now)
+    none => false
+  }
+}
+
+// Makes this microsecond's offers of a controller, if it's a stand-in.
+pub fn Model.stand_in(edit self, controller: Size) {
+  if @network.controllers[controller].command is not none { return }
+
+  for id in 0..@network.messages.size {
+    message = @network.messages[id]
+    if message.sender != controller { continue }
+    schedule = message.schedule else continue
+    was_refused = @entries.last_where(entry => entry.message == id)?.fate == Fate.refused
+    if @is_due(message) or (was_refused and not @is_full(controller)) {
+      @offer(id, schedule.payload)
+    }
+  }
+}
+
 fn Model.note(edit self, verb: Str, entry: Entry) {
   @log.push(Happening { at: @history.size, verb, message: entry.message, payload: entry.payload })
 }

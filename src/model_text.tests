@@ -76,6 +76,11 @@ pub fn report(model: Model) -> Text {
     text.add(crowding(model, id, all.filter(wait => wait.message == id)))
   }
 
+  absent = model.network.controllers.filter(controller => controller.command is none)
+  if not absent.is_empty() {
+    text.add("Stand-ins: {absent.map(controller => "{controller.name}").join(", ")}\n")
+  }
+
   now = model.history.size
   text.add("{missed(model).with_noun("deadline")} missed in {ms(now)}.")
   if now == 0 { return text }
