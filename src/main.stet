@@ -59,9 +59,9 @@ fn play(edit simulation: Simulation, edit findings: Findings, edit printer: Prin
   claim after Findings.observe(_, _) returned text { Printer.print(_, text) called }
 
   while simulation.bus.meter.now < end {
-    // With no controllers, nothing else would wait, and so notice a signal.
+    // With no controller to ask, nothing else would wait, and so notice a signal.
     if not tasks.yield_now() { fail Interrupted {} }
-    printer.print(findings.observe(simulation.tick(end)))
+    printer.print(findings.observe(simulation.advance(end)))
   }
 
   printer.print(findings.observe(simulation.finish()))

@@ -852,6 +852,38 @@ test "a stand-in's offers overwrite and queue, and an accepted one settles the r
   })
 }
 
+test "a tick that's paused on the way gives the same report as short ones" {
+  with_tool(() => {
+    controllers: List<Controller> = [
+      Controller { name: "engine", command: none, mailboxes: 1 },
+      Controller { name: "radio", command: ["radio"], mailboxes: 1 },
+    ]
+    messages: List<Entry> = [
+      Entry { ..torque, every_us: 7, deadline_us: 4, subscribers: ["engine", "radio"] },
+      Entry { ..rpm, after: "torque", lag_us: each(0, 6, 20), queued: true },
+    ]
+
+    var results = List<CommandResult>()
+    for tick_us in [500, 5000] {
+      timing = Timing { tick_us, frame_us: 3, byte_us: 0 }
+      write_file("bus.json", json.encode(BusFile { timing, controllers, messages }))
+      answers = List.filled_by(10_000 / tick_us, tick => "done {tick * tick_us}\n")
+      Exec.register_once("radio", Script { steps: [:stdout(answers.join("")), :read_to_end] })
+      results.push(run_command("bus.json --for 10ms --trace --max-offers 1"))
+    }
+
+    expect results[0].stderr == "" and results[0].stdout.lines().size > 8000
+    expect results[1] == results[0]
+
+    // The radio is asked only at its ticks, and hears of every delivery.
+    news = [0, 1].map(
+      run => Exec.stdin_of(run).lines().filter(line => line.contains("torque")).join("\n")
+    )
+    expect news[1] == news[0] and news[0].count("received") == 1429
+    expect Exec.stdin_of(1).count("tick") == 2
+  })
+}
+
 // Three controllers and four messages, with times so short that many things tie.
 fn random_network(edit rng: random.Rng) -> Network {
   timing = Timing { tick_us: 1 + rng.below(6), frame_us: 1 + rng.below(2), byte_us: rng.below(2) }

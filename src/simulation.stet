@@ -26,6 +26,7 @@ pub type Simulation {
   pub readonly bus: Bus,
   nodes: List<Node>,
   stand_ins: StandIns,
+  next_tick: Int = 0,
 }
   claim @bus.follows(@network) and @nodes.size == running_ids(@network.controllers).size
 
@@ -85,8 +86,18 @@ pub fn Simulation.start(network: Network, folder: Path, patience: Patience) -> S
   Simulation { network, bus: Bus(network), nodes, stand_ins: StandIns(network) }
 }
 
-// Collects one tick's offers, and runs the wire to the next tick, or to `end` if that's sooner.
-pub fn Simulation.tick(edit self, end: Int) -> List<Event> {
+// Stand-ins can fill a tick with any number of events. It's paused after about this many, so that
+// they needn't all be held, and a signal is noticed.
+const batch_size = 1000
+
+// Runs to the next tick, or to `end` if that's sooner, unless it pauses on the way. Wherever it
+// stops, the bus is as it would be if the run ended there.
+pub fn Simulation.advance(edit self, end: Int) -> List<Event> {
+  if @bus.meter.now == @next_tick { @tick(end) } else { @resume(end) }
+}
+
+// Collects one tick's offers, and runs the wire.
+fn Simulation.tick(edit self, end: Int) -> List<Event> {
   // A tick that some controller didn't answer leaves no mark on the bus.
   claim if fails { identical(@bus, old @bus) }
   claim if succeeds { @bus.history == old @bus.history + result }
@@ -118,8 +129,18 @@ pub fn Simulation.tick(edit self, end: Int) -> List<Event> {
   now = @bus.meter.now
   ask_all(edit @nodes, (edit node) => node.offers = node.child.tick(now))
 
+  @next_tick = now + @network.timing.tick_us
   var events = @take_tick_offers()
-  @run_wire(min(now + @network.timing.tick_us, end), edit events)
+  @run_wire(min(@next_tick, end), edit events)
+  @announce(events)
+  events
+}
+
+// Goes on with a tick that was paused.
+fn Simulation.resume(edit self, end: Int) -> List<Event> {
+  var events = List<Event>()
+  @stand_ins.offer_from(0, edit @bus, edit events)
+  @run_wire(min(@next_tick, end), edit events)
   @announce(events)
   events
 }
@@ -155,7 +176,7 @@ fn Simulation.announce(edit self, events: [Event]) {
 fn Simulation.run_wire(edit self, until: Int, edit events: List<Event>) {
   loop {
     @stand_ins.run_wire(edit @bus, until, edit events)
-    if @bus.meter.now == until { return }
+    if @bus.meter.now == until or events.size >= batch_size { return }
     @stand_ins.offer_from(0, edit @bus, edit events)
   }
 }
