@@ -132,6 +132,20 @@ spec fn Bus.is_held_up(self, outbox: Outbox, position: Int) -> Bool {
     or (is_refused and @senders.get(sender)?.mailboxes == held_by(@outboxes, sender))
 }
 
+// Whether this message's latest offer was refused, and its sender has a mailbox free now.
+pub spec fn Bus.has_retry(self, id: Int) -> Bool {
+  outbox = @outboxes.get(id) else return false
+  sender = @senders.get(outbox.message.sender) else return false
+  outbox.refused_wait is not none and sender.held < sender.mailboxes
+}
+
+// Whether the wire has yet to be given out in this microsecond.
+pub spec fn Bus.is_taking_offers(self) -> Bool {
+  every event in @history {
+    event.at < @meter.now or (event.at == @meter.now and event.kind is not :started)
+  }
+}
+
 pub fn Bus.new(network: Network) -> Bus {
   claim result.follows(network) and result.meter.now == 0 and result.history.size == 0
   claim every outbox in result.outboxes {
@@ -156,6 +170,9 @@ pub fn Bus.new(network: Network) -> Bus {
 // offers of a tick compete as equals.
 pub fn Bus.offer(edit self, offer: Offer) -> Event uses nothing {
   require offer.message < @outboxes.size
+
+  // No offer comes too late to compete for the wire in its own microsecond.
+  proved require @is_taking_offers()
 
   claim every network: Network {
     if (old self).follows(network) { @follows(network) }
@@ -209,6 +226,11 @@ pub fn Bus.offer(edit self, offer: Offer) -> Event uses nothing {
     }
   }
 
+  // An offer leaves its message nothing to retry, and frees no mailbox for another.
+  claim every id: Size {
+    if @has_retry(id) { id != offer.message and (old self).has_retry(id) }
+  }
+
   // A new wait begins with no blame, and one that's taken over keeps what it had.
   claim every id: Size, position: Size, rival: Size {
     @blame(id, position, rival) == (old self).blame(id, position, rival)
@@ -229,8 +251,9 @@ pub fn Bus.offer(edit self, offer: Offer) -> Event uses nothing {
   event
 }
 
-// Whether this message's latest offer was refused, and its sender has a mailbox free now.
 pub fn Bus.can_retry(self, message: MessageId) -> Bool {
+  claim result == @has_retry(message)
+
   outbox = @outboxes[message]
   outbox.refused_wait is not none and not @senders[outbox.message.sender].is_full()
 }
@@ -275,6 +298,20 @@ pub fn Bus.step(edit self, until: Int) -> Event? uses nothing {
       and @outboxes[next.message].on_wire is some(sent)
       and sent == (old @outboxes)[next.message].queue[0]
       and next.ends == @meter.now + @timing.frame_us + @timing.byte_us * sent.payload.size
+  }
+
+  // Only a delivery frees a mailbox.
+  claim if result?.kind is not some(:delivered(_)) {
+    every id: Size { @has_retry(id) == (old self).has_retry(id) }
+  }
+
+  // A transmission takes time, and the clock stands still as one starts.
+  claim if result is some(event) {
+    if event.kind is :started {
+      old @meter.now == @meter.now < until
+    } else {
+      old @meter.now < @meter.now
+    }
   }
 
   // Nothing gets ahead of the next tick's offers.

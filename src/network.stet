@@ -75,6 +75,20 @@ fn is_name(text: Str) -> Bool {
   not text.is_empty() and text.bytes.all(c => c.is_letter() or c.is_digit() or c is '_' | '-' | '.')
 }
 
+pub spec fn Network.is_from_stand_in(self, id: Int) -> Bool {
+  message = @messages.get(id) else return false
+  @controllers.get(message.sender) is some(sender) and sender.command is none
+}
+
+// The schedule that's followed for a message, if its sender is a stand-in.
+pub spec fn Network.stand_in_schedule(self, id: Int) -> Schedule? {
+  if @is_from_stand_in(id) { @messages[id].schedule } else { none }
+}
+
+pub spec fn Network.has_no_stand_in_traffic(self) -> Bool {
+  every id in 0..@messages.size { @stand_in_schedule(id) is none }
+}
+
 // How long a payload of this size occupies the wire.
 pub fn Timing.wire_time(self, bytes: Size) -> Int { @frame_us + @byte_us * bytes }
 

@@ -5,7 +5,7 @@ import ./bus { Bus, Event, Offer }
 import ./child { Child, Fault, Patience }
 import ./network { Controller, ControllerId, Name, Network }
 import ./protocol
-import ./stand_ins { StandIns }
+import ./stand_ins { StandIns, answers_in, are_recorded, keeps_schedules }
 
 pub data ControllerFailed { name: Name, fault: Fault }
 
@@ -29,6 +29,9 @@ pub type Simulation {
   next_tick: Int = 0,
 }
   claim @bus.follows(@network) and @nodes.size == running_ids(@network.controllers).size
+  claim @stand_ins.network == @network and @stand_ins.is_at_turn(0, @bus)
+  claim keeps_schedules(@bus, @network)
+  claim @bus.meter.now <= @next_tick
 
 spec fn running_ids(controllers: [Controller]) -> [Int] {
   range_list(0, controllers.size).filter(id => controllers[id].command is not none)
@@ -37,7 +40,10 @@ spec fn running_ids(controllers: [Controller]) -> [Int] {
 // Whether these events are the controllers' latest offers, each once, in the bus file's order and
 // then in the order that they were written.
 spec fn are_answers(events: [Event], nodes: [Node], now: Int) -> Bool {
-  offers = nodes.flat_map(node => node.offers)
+  are_offers(events, nodes.flat_map(node => node.offers), now)
+}
+
+spec fn are_offers(events: [Event], offers: [Offer], now: Int) -> Bool {
   events.size == offers.size and every at, event in events {
     event.kind is :offered(_)
       and event.at == now
@@ -56,8 +62,6 @@ spec fn have_heard(nodes: [Node], earlier: [Node], network: Network, events: [Ev
   }
 }
 
-spec fn offer_count(nodes: [Node]) -> Int { nodes.flat_map(node => node.offers).size }
-
 pub fn Simulation.start(network: Network, folder: Path, patience: Patience) -> Simulation {
   claim if succeeds {
     result.network == network and result.bus.meter.now == 0 and result.bus.history.size == 0
@@ -66,6 +70,8 @@ pub fn Simulation.start(network: Network, folder: Path, patience: Patience) -> S
   claim if succeeds {
     every node in result.nodes { node.child.news.is_empty() }
   }
+
+  claim if succeeds { result.next_tick == 0 }
 
   // Every controller that has a command is started, and no other.
   claim if succeeds {
@@ -93,19 +99,43 @@ const batch_size = 1000
 // Runs to the next tick, or to `end` if that's sooner, unless it pauses on the way. Wherever it
 // stops, the bus is as it would be if the run ended there.
 pub fn Simulation.advance(edit self, end: Int) -> List<Event> {
+  proved require @bus.meter.now < end
+
+  claim if fails { identical(@bus, old @bus) }
+  claim if succeeds { @bus.history == old @bus.history + result }
+  claim if succeeds { old @bus.meter.now < @bus.meter.now <= end }
+
+  // There's no other way for time to pass, or for an offer to reach the bus.
+  claim never uses Bus.step except [StandIns.run_wire]
+  claim never uses Bus.offer except [StandIns.take_turn, take_answer]
+
+  // The controllers are asked at each tick, and at no other time.
+  claim ask_all.calls.size == if old @bus.meter.now == old @next_tick { 1 } else { 0 }
+  claim if succeeds {
+    @next_tick == old @next_tick + ask_all.calls.size * @network.timing.tick_us
+  }
+
   if @bus.meter.now == @next_tick { @tick(end) } else { @resume(end) }
 }
 
 // Collects one tick's offers, and runs the wire.
 fn Simulation.tick(edit self, end: Int) -> List<Event> {
+  proved require @bus.meter.now < end
+
   // A tick that some controller didn't answer leaves no mark on the bus.
   claim if fails { identical(@bus, old @bus) }
   claim if succeeds { @bus.history == old @bus.history + result }
   claim if succeeds {
-    @bus.meter.now == min(old @bus.meter.now + @network.timing.tick_us, end)
+    @next_tick == old @bus.meter.now + @network.timing.tick_us
+      and old @bus.meter.now < @bus.meter.now <= end
   }
 
-  // The bus gets every offer of the tick before the wire moves, and no others.
+  // Without stand-ins' traffic, a tick is never paused.
+  claim if succeeds and @network.has_no_stand_in_traffic() {
+    @bus.meter.now == min(@next_tick, end)
+  }
+
+  // The bus gets every offer of the tick before the wire moves, and no others but the stand-ins'.
   // - That `ask_all` asks each one once, keeps their order and misses no fault is only tested.
   claim ask_all.calls.size == 1
   claim before ask_all(nodes, _) { identical(nodes, old @nodes) }
@@ -113,10 +143,7 @@ fn Simulation.tick(edit self, end: Int) -> List<Event> {
   claim if succeeds { Child.tick.calls.size == @nodes.size }
   claim if succeeds {
     any ask_all(asked, _) returned _ {
-      count = offer_count(asked)
-      count <= result.size
-        and are_answers(result[..count], asked, old @bus.meter.now)
-        and every event in result[count..] { event.kind is not :offered(_) }
+      are_answers(answers_in(result, @network), asked, old @bus.meter.now)
     }
   }
 
@@ -130,31 +157,97 @@ fn Simulation.tick(edit self, end: Int) -> List<Event> {
   ask_all(edit @nodes, (edit node) => node.offers = node.child.tick(now))
 
   @next_tick = now + @network.timing.tick_us
-  var events = @take_tick_offers()
-  @run_wire(min(@next_tick, end), edit events)
+  var events = take_tick_offers(edit @bus, edit @stand_ins, @nodes, @network)
+  run_batch(edit @bus, edit @stand_ins, min(@next_tick, end), edit events)
   @announce(events)
   events
 }
 
 // Goes on with a tick that was paused.
 fn Simulation.resume(edit self, end: Int) -> List<Event> {
+  proved require @bus.meter.now < min(@next_tick, end)
+
+  claim @bus.history == old @bus.history + result and @next_tick == old @next_tick
+  claim old @bus.meter.now < @bus.meter.now <= end
+  claim answers_in(result, @network).size == 0
+  claim have_heard(@nodes, old @nodes, @network, result)
+
   var events = List<Event>()
   @stand_ins.offer_from(0, edit @bus, edit events)
-  @run_wire(min(@next_tick, end), edit events)
+  run_batch(edit @bus, edit @stand_ins, min(@next_tick, end), edit events)
   @announce(events)
   events
 }
 
 // Takes the answers and the stand-ins' offers, in the bus file's order of controllers.
-fn Simulation.take_tick_offers(edit self) -> List<Event> {
+fn take_tick_offers(
+  edit bus: Bus,
+  edit stand_ins: StandIns,
+  nodes: [Node],
+  network: Network,
+) -> List<Event> {
+  proved require stand_ins.network == network and stand_ins.is_at_turn(0, bus)
+
+  claim stand_ins.network == network and stand_ins.have_offered(bus)
+  claim bus.history == old bus.history + result and bus.meter.now == old bus.meter.now
+  claim are_answers(answers_in(result, network), nodes, bus.meter.now)
+
   var events = List<Event>(), turn: Size = 0
-  for node in @nodes {
-    turn = @stand_ins.offer_before(node.id, turn, edit @bus, edit events)
-    for offer in node.offers { events.push(@bus.offer(offer)) }
+  for at, node in nodes {
+    invariant stand_ins.network == network and stand_ins.is_at_turn(turn, bus)
+    invariant bus.history == old bus.history + events and bus.meter.now == old bus.meter.now
+    invariant are_answers(answers_in(events, network), nodes[..at], bus.meter.now)
+
+    turn = stand_ins.offer_before(node.id, turn, edit bus, edit events)
+    events.append(take_answer(edit bus, node.offers, network))
   }
 
-  @stand_ins.offer_from(turn, edit @bus, edit events)
+  stand_ins.offer_from(turn, edit bus, edit events)
   events
+}
+
+fn take_answer(edit bus: Bus, offers: [Offer], network: Network) -> List<Event> {
+  proved require bus.follows(network) and bus.is_taking_offers()
+
+  claim bus.follows(network) and bus.is_taking_offers()
+  claim bus.history == old bus.history + result and bus.meter.now == old bus.meter.now
+  claim are_offers(result, offers, bus.meter.now) and answers_in(result, network) == result
+  claim every stand_ins: StandIns, turn: Size {
+    if stand_ins.network == network and stand_ins.is_at_turn(turn, old bus) {
+      stand_ins.is_at_turn(turn, bus)
+    }
+  }
+
+  var events = List<Event>()
+  for offer in offers {
+    if network.controllers[network.messages[offer.message].sender].is_stand_in() {
+      panic("a controller can offer only its own messages")
+    }
+
+    events.push(bus.offer(offer))
+  }
+
+  events
+}
+
+// Runs the wire once this microsecond's offers have been made, with the stand-ins' on the way.
+fn run_batch(edit bus: Bus, edit stand_ins: StandIns, until: Int, edit events: List<Event>) {
+  proved require stand_ins.have_offered(bus) and bus.meter.now < until
+
+  claim stand_ins.network == old stand_ins.network and stand_ins.is_at_turn(0, bus)
+  claim are_recorded(events, old events, bus, old bus, stand_ins.network)
+  claim old bus.meter.now < bus.meter.now <= until
+  claim if stand_ins.network.has_no_stand_in_traffic() { bus.meter.now == until }
+
+  loop {
+    invariant stand_ins.network == old stand_ins.network and stand_ins.have_offered(bus)
+    invariant are_recorded(events, old events, bus, old bus, stand_ins.network)
+    invariant old bus.meter.now <= bus.meter.now < until
+
+    stand_ins.run_wire(edit bus, until, edit events)
+    if bus.meter.now == until or events.size >= batch_size { return }
+    stand_ins.offer_from(0, edit bus, edit events)
+  }
 }
 
 fn Simulation.announce(edit self, events: [Event]) {
@@ -169,15 +262,15 @@ fn Simulation.announce(edit self, events: [Event]) {
     protocol.announce(@network, event, edit news)
   }
 
-  for edit node in @nodes { node.child.tell(news[node.id]) }
-}
+  for at in 0..@nodes.size {
+    invariant every position in 0..at { @nodes[position].id < news.size }
+    invariant every position, node in @nodes {
+      earlier = (old @nodes)[position]
+      told = if position < at { news[node.id].bytes } else { [] }
+      node.id == earlier.id and node.child.news.bytes == earlier.child.news.bytes + told
+    }
 
-// Runs the wire once this microsecond's offers have been made, with the stand-ins' on the way.
-fn Simulation.run_wire(edit self, until: Int, edit events: List<Event>) {
-  loop {
-    @stand_ins.run_wire(edit @bus, until, edit events)
-    if @bus.meter.now == until or events.size >= batch_size { return }
-    @stand_ins.offer_from(0, edit @bus, edit events)
+    @nodes[at].child.tell(news[@nodes[at].id])
   }
 }
 
@@ -207,9 +300,7 @@ fn Simulation.take_last_offers(edit self) -> List<Event> {
   claim are_answers(result, @nodes, @bus.meter.now)
 
   var events = List<Event>()
-  for node in @nodes {
-    for offer in node.offers { events.push(@bus.offer(offer)) }
-  }
+  for node in @nodes { events.append(take_answer(edit @bus, node.offers, @network)) }
 
   events
 }

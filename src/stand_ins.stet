@@ -1,16 +1,118 @@
 // Makes the offers of the controllers that don't run. They need no tick, so the wire is run from
 // one microsecond at which they may have something to offer to the next.
 import ./bus { Bus, Event, Offer }
-import ./network { ControllerId, Network }
-import ./timer { Timer }
+import ./network { ControllerId, MessageId, Network, Recurrence }
+import ./timer { Timer, is_due, is_rising }
 
 // A message that a stand-in sends on a schedule.
 data Scheduled { sender: ControllerId, offer: Offer, timer: Timer }
 
 // The messages take their turns in the bus file's order of senders, and then most urgent first.
-pub type StandIns { turns: List<Scheduled> }
+pub type StandIns { turns: List<Scheduled>, pub readonly network: ProofOnly<Network> }
+  // Each of the stand-ins' scheduled messages has exactly one turn, and no other message has any.
+  claim every turn in @turns {
+    schedule = @network.stand_in_schedule(turn.offer.message)
+    schedule?.recurrence == turn.timer.recurrence and schedule?.payload == turn.offer.payload
+  }
+  claim every id in 0..@network.messages.size {
+    @network.stand_in_schedule(id) is none or any turn in @turns { turn.offer.message == id }
+  }
+  claim every later in 0..@turns.size {
+    every earlier in 0..later { @turns[earlier].offer.message != @turns[later].offer.message }
+  }
+
+pub spec fn offer_times(events: [Event], id: Int) -> [Int] {
+  events.flat_map(event => if event.message == id and event.kind is :offered(_) {
+    [event.at]
+  } else {
+    []
+  })
+}
+
+// When the message was delivered that makes this one due, if there is one.
+pub spec fn trigger_times(events: [Event], recurrence: Recurrence) -> [Int] {
+  events.flat_map(
+    event => if recurrence is :triggered(trigger, _)
+        and event.message == trigger
+        and event.kind is :delivered(_) {
+      [event.at]
+    } else {
+      []
+    }
+  )
+}
+
+// The offers among these events that were made by controllers that run.
+pub spec fn answers_in(events: [Event], network: Network) -> [Event] {
+  events.filter(event => event.kind is :offered(_) and not network.is_from_stand_in(event.message))
+}
+
+// Whether each stand-in's offer among these events has a schedule, and carries its payload.
+pub spec fn are_scheduled(events: [Event], network: Network) -> Bool {
+  every event in events {
+    if event.kind is :offered(_) and network.is_from_stand_in(event.message) {
+      network.stand_in_schedule(event.message)?.payload == event.payload
+    }
+  }
+}
+
+// Whether each of the stand-ins' messages has been offered exactly once at each time so far that it
+// was due. At any other time it has been offered at most once, and never yet at the present one.
+pub spec fn keeps_schedules(bus: Bus, network: Network) -> Bool {
+  every id in 0..network.messages.size {
+    if network.stand_in_schedule(id)?.recurrence is some(recurrence) {
+      offered = offer_times(bus.history, id)
+      heard = trigger_times(bus.history, recurrence)
+      is_rising(offered)
+        and every time in offered { time < bus.meter.now }
+        and every time in 0..bus.meter.now {
+          if is_due(recurrence, heard, time) { offered.has(time) }
+        }
+    }
+  }
+}
+
+// Whether its timer knows what has happened on the bus, and has skipped nothing. Once it has had
+// this microsecond's turn, it has nothing to retry.
+spec fn Scheduled.keeps_up(self, bus: Bus, has_had_turn: Bool) -> Bool {
+  now = bus.meter.now
+  @timer.offered == offer_times(bus.history, @offer.message)
+    and @timer.heard == trigger_times(bus.history, @timer.recurrence)
+    and every at in @timer.heard { at <= now }
+    and if has_had_turn {
+      @timer.latest_turn == now and not bus.has_retry(@offer.message)
+    } else {
+      @timer.is_ready(now)
+    }
+}
+
+// Whether the bus is taking this microsecond's offers, and the turns before `next` have been taken.
+pub spec fn StandIns.is_at_turn(self, next: Int, bus: Bus) -> Bool {
+  0 <= next <= @turns.size
+    and bus.follows(@network)
+    and bus.is_taking_offers()
+    and are_scheduled(bus.history, @network)
+    and every at, turn in @turns { turn.keeps_up(bus, at < next) }
+}
+
+pub spec fn StandIns.have_offered(self, bus: Bus) -> Bool { @is_at_turn(@turns.size, bus) }
+
+proof fn schedules_are_kept(stand_ins: StandIns, bus: Bus, network: Network) {
+  about stand_ins.is_at_turn(0, bus), keeps_schedules(bus, network)
+
+  require stand_ins.network == network and stand_ins.is_at_turn(0, bus)
+
+  claim keeps_schedules(bus, network)
+}
 
 pub fn StandIns.new(network: Network) -> StandIns {
+  claim result.network == network
+  claim every bus: Bus {
+    if bus.follows(network) and bus.meter.now == 0 and bus.history.size == 0 {
+      result.is_at_turn(0, bus)
+    }
+  }
+
   var turns = List<Scheduled>()
   for id, message in network.messages {
     if network.controllers[message.sender].is_stand_in() and message.schedule is some(schedule) {
@@ -23,7 +125,20 @@ pub fn StandIns.new(network: Network) -> StandIns {
   }
 
   turns.sort_by(turn => turn.sender)
-  StandIns { turns }
+  StandIns { turns, network: proof_only(network) }
+}
+
+// Whether `events` has grown as the bus's history has, and by no offer of a controller that runs.
+pub spec fn are_recorded(
+  events: [Event],
+  earlier: [Event],
+  bus: Bus,
+  before: Bus,
+  network: Network,
+) -> Bool {
+  earlier.is_prefix_of(events)
+    and bus.history == before.history + events[earlier.size..]
+    and answers_in(events, network) == answers_in(earlier, network)
 }
 
 // Makes this microsecond's offers from turn `first` on, until it's the turn of `controller`, which
@@ -35,9 +150,17 @@ pub fn StandIns.offer_before(
   edit bus: Bus,
   edit events: List<Event>,
 ) -> Size {
+  proved require @is_at_turn(first, bus)
+
+  claim @is_at_turn(result, bus) and @network == old @network and bus.meter.now == old bus.meter.now
+  claim are_recorded(events, old events, bus, old bus, @network)
+
   var next = first
   while next < @turns.size and @turns[next].sender < controller {
-    @turns[next].take_turn(edit bus, edit events)
+    invariant @is_at_turn(next, bus)
+    invariant are_recorded(events, old events, bus, old bus, @network)
+
+    @take_turn(next, edit bus, edit events)
     next += 1
   }
 
@@ -46,28 +169,99 @@ pub fn StandIns.offer_before(
 
 // Makes the rest of this microsecond's offers, from turn `first` on.
 pub fn StandIns.offer_from(edit self, first: Size, edit bus: Bus, edit events: List<Event>) {
-  for next in first..@turns.size { @turns[next].take_turn(edit bus, edit events) }
+  proved require @is_at_turn(first, bus)
+
+  claim @have_offered(bus) and @network == old @network and bus.meter.now == old bus.meter.now
+  claim are_recorded(events, old events, bus, old bus, @network)
+
+  for next in first..@turns.size {
+    invariant @is_at_turn(next, bus)
+    invariant are_recorded(events, old events, bus, old bus, @network)
+
+    @take_turn(next, edit bus, edit events)
+  }
 }
 
-fn Scheduled.take_turn(edit self, edit bus: Bus, edit events: List<Event>) {
-  is_due = @timer.take_due(bus.meter.now)
-  if is_due or bus.can_retry(@offer.message) { events.push(bus.offer(@offer)) }
+fn StandIns.take_turn(edit self, next: Size, edit bus: Bus, edit events: List<Event>) {
+  proved require next < @turns.size and @is_at_turn(next, bus)
+
+  claim @is_at_turn(next + 1, bus) and @network == old @network and @turns.size == old @turns.size
+  claim are_recorded(events, old events, bus, old bus, @network)
+    and bus.meter.now == old bus.meter.now
+
+  // A message is offered only if it's due, or as a retry.
+  claim before Bus.offer(offered_to, offer) {
+    (old @network).stand_in_schedule(offer.message) is some(schedule)
+      and (is_due(
+        schedule.recurrence,
+        trigger_times(offered_to.history, schedule.recurrence),
+        offered_to.meter.now,
+      ) or offered_to.has_retry(offer.message))
+  }
+
+  edit turn = @turns[next]
+  if turn.timer.take_turn(bus.meter.now, bus.can_retry(turn.offer.message)) {
+    events.push(bus.offer(turn.offer))
+  }
 }
 
 // Runs the wire to `until`, or to the next microsecond at which a stand-in may have an offer.
 pub fn StandIns.run_wire(edit self, edit bus: Bus, until: Int, edit events: List<Event>) {
-  var pause = until
-  for turn in @turns {
-    if turn.timer.next_due() is some(due) { pause = min(pause, due) }
+  proved require @have_offered(bus) and bus.meter.now < until
+
+  claim @is_at_turn(0, bus) and @network == old @network
+  claim are_recorded(events, old events, bus, old bus, @network)
+  claim old bus.meter.now < bus.meter.now <= until
+  claim if @network.has_no_stand_in_traffic() { bus.meter.now == until }
+
+  // Time never passes while a stand-in has both a free mailbox and a refusal to retry.
+  claim before Bus.step(stepped, _) {
+    every id in 0..old @network.messages.size {
+      (old @network).stand_in_schedule(id) is none or not stepped.has_retry(id)
+    }
   }
 
+  pause = @next_due(until)
   while bus.step(pause) is some(event) {
+    invariant bus.follows(@network) and are_scheduled(bus.history, @network)
+    invariant every earlier in bus.history { earlier.at <= bus.meter.now }
+    invariant bus.meter.now < pause or bus.is_taking_offers()
+    invariant every turn in @turns { turn.keeps_up(bus, true) }
+    invariant are_recorded(events, old events, bus, old bus, @network)
+
     events.push(event)
 
     // A delivery frees a mailbox and may make a message due. Those offers compete for the wire.
     if event.kind is :delivered(_) and not @turns.is_empty() {
-      for edit turn in @turns { turn.timer.note_delivery(event.message, event.at) }
+      @note_delivery(event.message, event.at)
       return
     }
   }
+}
+
+fn StandIns.note_delivery(edit self, message: MessageId, now: Int) {
+  proved require every turn in @turns {
+    turn.timer.is_ready(now) and every at in turn.timer.heard { at < now }
+  }
+
+  claim @network == old @network and @turns.size == old @turns.size
+  claim every at, turn in @turns {
+    earlier = (old @turns)[at]
+    turn.offer == earlier.offer and turn.timer.has_noted(earlier.timer, message, now)
+  }
+
+  for edit turn in @turns { turn.timer.note_delivery(message, now) }
+}
+
+// The next time that a message is due, or `until` if that's sooner.
+fn StandIns.next_due(self, until: Int) -> Int {
+  claim result == until or any turn in @turns { turn.timer.next_due() == result }
+  claim result <= until and every turn in @turns { result <= (turn.timer.next_due() else until) }
+
+  var earliest = until
+  for turn in @turns {
+    if turn.timer.next_due() is some(due) { earliest = min(earliest, due) }
+  }
+
+  earliest
 }

@@ -6,7 +6,7 @@ fn due_times(recurrence: Recurrence, deliveries: [(Int, MessageId)]) -> List<Int
       if at == now { timer.note_delivery(message, now) }
     }
 
-    if timer.take_due(now) { times.push(now) }
+    if timer.take_turn(now, can_retry: false) { times.push(now) }
   }
 
   times
