@@ -193,10 +193,8 @@ fn take_tick_offers(
   claim are_answers(answers_in(result, network), nodes, bus.meter.now)
 
   var events = List<Event>(), turn: Size = 0
-  for at, node in nodes {
-    invariant stand_ins.network == network and stand_ins.is_at_turn(turn, bus)
+  for node in nodes {
     invariant bus.history == old bus.history + events and bus.meter.now == old bus.meter.now
-    invariant are_answers(answers_in(events, network), nodes[..at], bus.meter.now)
 
     turn = stand_ins.offer_before(node.id, turn, edit bus, edit events)
     events.append(take_answer(edit bus, node.offers, network))
@@ -240,8 +238,6 @@ fn run_batch(edit bus: Bus, edit stand_ins: StandIns, until: Int, edit events: L
   claim if stand_ins.network.has_no_stand_in_traffic() { bus.meter.now == until }
 
   loop {
-    invariant stand_ins.network == old stand_ins.network and stand_ins.have_offered(bus)
-    invariant are_recorded(events, old events, bus, old bus, stand_ins.network)
     invariant old bus.meter.now <= bus.meter.now < until
 
     stand_ins.run_wire(edit bus, until, edit events)

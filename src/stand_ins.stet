@@ -157,9 +157,6 @@ pub fn StandIns.offer_before(
 
   var next = first
   while next < @turns.size and @turns[next].sender < controller {
-    invariant @is_at_turn(next, bus)
-    invariant are_recorded(events, old events, bus, old bus, @network)
-
     @take_turn(next, edit bus, edit events)
     next += 1
   }
@@ -174,12 +171,7 @@ pub fn StandIns.offer_from(edit self, first: Size, edit bus: Bus, edit events: L
   claim @have_offered(bus) and @network == old @network and bus.meter.now == old bus.meter.now
   claim are_recorded(events, old events, bus, old bus, @network)
 
-  for next in first..@turns.size {
-    invariant @is_at_turn(next, bus)
-    invariant are_recorded(events, old events, bus, old bus, @network)
-
-    @take_turn(next, edit bus, edit events)
-  }
+  for next in first..@turns.size { @take_turn(next, edit bus, edit events) }
 }
 
 fn StandIns.take_turn(edit self, next: Size, edit bus: Bus, edit events: List<Event>) {
