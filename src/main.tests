@@ -884,6 +884,30 @@ test "a tick that's paused on the way gives the same report as short ones" {
   })
 }
 
+test "a schedule may reach to the end of the longest run" {
+  with_tool(() => {
+    timing = Timing { tick_us: max_time, frame_us: 1, byte_us: 0 }
+    engine = Controller { name: "engine", command: none, mailboxes: 1 }
+    (first_us, lag_us, torques, rpms) = each(
+      (0, max_time - 2, 1, 1),
+      (0, max_time - 1, 1, 0),
+      (max_time - 1, max_time, 1, 0),
+      (max_time, 0, 0, 0),
+    )
+
+    messages: List<Entry> = [
+      Entry { ..torque, every_us: max_time, first_us, subscribers: ["engine"] },
+      Entry { ..rpm, after: "torque", lag_us },
+    ]
+    write_file("bus.json", json.encode(BusFile { timing, controllers: [engine], messages }))
+    result = run_command("bus.json --for {max_time}us")
+    rows = without_layout(result.stdout)
+    expect result.exit_code == 0
+    expect rows[1].starts_with("torque 1 {torques} {torques} 0 0 0 ")
+    expect rows[2].starts_with("rpm 2 {rpms} {rpms} 0 0 0 ")
+  })
+}
+
 // Three controllers and four messages, with times so short that many things tie.
 fn random_network(edit rng: random.Rng) -> Network {
   timing = Timing { tick_us: 1 + rng.below(6), frame_us: 1 + rng.below(2), byte_us: rng.below(2) }
