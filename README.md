@@ -28,12 +28,13 @@ The demo needs Python 3.10. Its engine has a bug, in that a log upload takes all
 | Option | What it does |
 |-|-|
 | `--for 100ms` | Sets how much simulated time to run. It's required. |
+| `--only engine,dash` | Runs just these controllers. All others [stand in](#stand-ins). |
 | `--quiet` | Leaves out the explanation of each miss. |
 | `--trace` | Prints every offer and transmission too. |
 | `--timeout 10s` | Sets the real time that a controller may take over one tick. Raise it to use a debugger. |
 | `--max-offers 100000` | Sets how many offers a controller may make in one tick, to stop a runaway loop. |
 
-It exits with 0 if no deadline was missed, 1 if one was, and 2 if the run couldn't start. It exits with 3 if a controller failed or output was lost. After a controller's failure or Ctrl-C, it still reports the ticks that were completed.
+It exits with 0 if no deadline was missed, 1 if one was, and 2 if the run couldn't start. It exits with 3 if a controller failed or output was lost. After a controller's failure or Ctrl-C, it still reports the ticks that were completed. Ctrl-C can also stop a tick that stand-ins keep busy, which is then reported as far as it got.
 
 ## The bus file
 ```json
@@ -48,7 +49,7 @@ It exits with 0 if no deadline was missed, 1 if one was, and 2 if the run couldn
   ]
 }
 ```
-Only `subscribers` and `queued` are optional. The commands run in the bus file's folder, with your rights, so use only a bus file that you trust.
+Only `command`, `subscribers`, `queued` and a stand-in's schedule are optional. The commands run in the bus file's folder, with your rights, so use only a bus file that you trust.
 
 - **The wire.** A transmission takes `frame_us` microseconds, and `byte_us` more for each byte. Whenever the wire is free, the waiting message with the lowest `priority` number goes next. No two messages may share a priority.
 - **Mailboxes.** An offer holds one of its sender's mailboxes until it's delivered. A new offer overwrites one of the same message that hasn't reached the wire, unless the message is `queued`, whose offers go in order. Otherwise it needs a free mailbox, or it's refused.
@@ -56,6 +57,32 @@ Only `subscribers` and `queued` are optional. The commands run in the bus file's
 - **Blame.** The wire's traffic is blamed for the time in which a late offer had a mailbox, or its sender had none free. From a refusal until that message's next accepted offer, any time with a mailbox free is listed as `no retry after a refusal, though a mailbox was free`. A frame counts once if any part of it is blamed.
 
 A run of refusals shares one clock, even for a `queued` message, since the bus can't tell a retry from a new block. So if two blocks are refused and only one is retried in time, the other is counted as refused, but isn't a miss.
+
+## Stand-ins
+A controller with no `command` is a stand-in, and so is one that `--only` leaves out. It has mailboxes and may subscribe, but no process runs, and the bus file supplies its traffic. Naming a controller in `--only` that's unknown or has no command exits with 2.
+
+    tmp/main demo/car.json --for 100ms --only engine
+
+This finds the engine's bug without the brakes' or the dash's build, from the schedules in [car.json](demo/car.json). [Its report](demo/only_engine.txt) ends with:
+
+    torque was crowded out by log_block (6.400 ms), wheel_speed (1.960 ms)
+
+    Stand-ins: brakes, dash
+    1 deadline missed in 100.000 ms. The wire was busy 45.3% of the time.
+
+A message may have one schedule, and then a payload:
+
+| Fields | Meaning |
+|-|-|
+| `"every_us": 100000, "first_us": 60000` | It's due at `first_us` (default 0), and then at that interval. |
+| `"after": "wheel_speed", "lag_us": 200` | It's due `lag_us` (default 0) after each delivery of that message, even if an earlier lag is still running. Its sender has to subscribe to that one. |
+| `"payload": "0c"` | It carries these bytes, in hex. The default is `max_bytes` zero bytes. |
+
+`every_us` is from 1, and `first_us` and `lag_us` from 0, up to 10^15. With a schedule, `max_bytes` can be at most 65,535. A stand-in never offers a message with no schedule, and a controller that runs ignores its messages' schedules.
+
+- **Timing.** A stand-in offers a message at the microsecond that it's due, also between ticks. Within one microsecond, a delivery comes first, then the offers, in the bus file's order of controllers, and then the wire is given out. Stand-ins offer nothing at or after the run's end, nor in a tick that fails. A running subscriber receives their messages with its next tick, so those are held in memory until then.
+- **Retries.** At each microsecond, a stand-in goes through its messages, most urgent first. It offers each at most once: if it's due, or else if its latest offer was refused and a mailbox is free now. A retry counts as another offer, and one that's accepted settles all of that message's earlier refusals.
+- **Everything else** treats these offers like any others, except that `--max-offers` doesn't limit them. So a `queued` message that's due faster than the wire can carry it fills every mailbox that its sender has. A backlog of millions takes gigabytes, and its report may not be finished in the 5 seconds that it has after Ctrl-C.
 
 ## Writing a controller
 A controller reads lines on standard input and writes lines on standard output. Its standard error is passed through. TIME is in microseconds from the start, and HEX is the payload, which is left out if it's empty.
@@ -78,7 +105,7 @@ When a controller exits, any helpers that it started have a second to finish its
 
 ## What's proved and what's tested
 These are proved of the simulated bus:
-- Whenever the wire is free, the most urgent waiting message goes next, at once.
+- Whenever the wire is free, the most urgent waiting message goes next, at once. No offer is made in a microsecond after the wire has been given out in it.
 - A transmission takes the time that the timing rule gives, is never interrupted, and is delivered as it was sent.
 - A message's offers are delivered in order, with their payloads unchanged. Only the latest can be overwritten, and never if the message is queued.
 - Every offer that reaches the bus is counted once, as delivered, overwritten, refused or waiting.
@@ -87,18 +114,27 @@ These are proved of the simulated bus:
 - Every wait is measured, at its delivery or at the end of the run. A delivered one is a miss exactly if it's over its message's deadline, and an open one exactly if it has reached it.
 - The parts of a miss add up to exactly its delay. It blames each message for exactly the time that it was on the wire while the late offer had a mailbox or its sender had none free. The wire is never idle in that time.
 
+These are proved of the stand-ins:
+- Each message is offered exactly once at each time in the run that it's due. Otherwise it's offered only as a retry, with a mailbox free, and never twice in a microsecond.
+- Each offer is of a message that has a schedule, and carries that schedule's payload. None is made at or after the run's end.
+- Time never passes while a stand-in has both a free mailbox and a refusal to retry.
+
+Those rely on no running controller offering a stand-in's message, which is checked on every offer.
+
 These are proved of the run around it:
+- The controllers are asked at each tick, and not between ticks.
 - A controller's answer is exactly the offers on the lines that were read from it, in order.
-- In a completed tick, the bus gets each offer of each answer once, in order, before the wire moves, and gets no others. The same goes for the answers to `stop`. A tick that fails leaves the bus as it was.
-- A controller's news has a `received` line for each delivery that it subscribes to, a line for each verdict on its own offers and each of their deliveries, and nothing else. All of it is passed on once, with the next `tick` or `stop`. Offers made after `stop` get no reply.
+- In a completed tick, the bus gets each offer of each answer once, in order, before the wire moves, and gets no others but the stand-ins'. The same goes for the answers to `stop`. A tick that fails leaves the bus as it was.
+- A running controller's news has a `received` line for each delivery that it subscribes to, a line for each verdict on its own offers and each of their deliveries, and nothing else. All of it is passed on once, with the next `tick` or `stop`. Offers made after `stop` get no reply.
 - The summary is given each message's exact number of misses and its longest wait, even if the run stopped early.
 - A run that's completed and printed has covered all of `--for`. Its exit code is 1 if the bus missed a deadline, and 0 if it didn't. No other run's is 0 or 1.
 
 The proofs don't rule out a panic or a hang, and they stop at the following, which are only tested:
 - **Asking the controllers side by side.** A proof can't see that this asks each of them once, notices if one fails, leaves their news alone and keeps them in the bus file's order. So the rule that the computer's scheduling changes nothing rests on tests at that step.
 - **The pipes and the processes:** reading and writing bytes, that every line which a controller writes is read, the limits, signals, and that no child outlives the run.
-- **Parsing** the options, the bus file and each line from a controller. That includes refusing two messages with one priority, or a subscriber that's listed twice.
-- **The report's text,** including that every miss is explained, the "crowded out by" totals and the wire's load.
+- **Parsing** the options, the bus file and each line from a controller. That includes refusing two messages with one priority, a subscriber that's listed twice or a bad schedule.
+- **The order of the stand-ins' offers within a microsecond,** and so which of their messages gets a free mailbox.
+- **The report's text,** including that every miss is explained, that a stand-in's never says `no retry`, the "crowded out by" totals and the wire's load.
 - **A miss's details:** its numbers of frames, overwrites and refusals, and what held the mailboxes.
 
-One test runs the whole program on random bus files, with controllers that race and sometimes fail. It compares every line that they read, every word of the report and the exit code with a slow model's. Tests with real processes check that random pauses, the number of cores and a filter on a controller's output don't change a byte of the report. They also compare interrupted runs with undisturbed ones, and try children that misbehave.
+Two tests run the whole program on random bus files, with and without stand-ins, and with controllers that race and sometimes fail. They compare every line that they read, every word of the report and the exit code with a slow model's. Tests with real processes check that random pauses, the number of cores and a filter on a controller's output don't change a byte of the report. They also compare interrupted runs with undisturbed ones, even in the middle of the longest tick, and try children that misbehave.
