@@ -197,26 +197,27 @@ fn take_tick_offers(
     invariant bus.history == old bus.history + events and bus.meter.now == old bus.meter.now
 
     turn = stand_ins.offer_before(node.id, turn, edit bus, edit events)
-    events.append(take_answer(edit bus, node.offers, network))
+    take_answer(edit bus, node.offers, network, edit events)
   }
 
   stand_ins.offer_from(turn, edit bus, edit events)
   events
 }
 
-fn take_answer(edit bus: Bus, offers: [Offer], network: Network) -> List<Event> {
+fn take_answer(edit bus: Bus, offers: [Offer], network: Network, edit events: List<Event>) {
   proved require bus.follows(network) and bus.is_taking_offers()
 
   claim bus.follows(network) and bus.is_taking_offers()
-  claim bus.history == old bus.history + result and bus.meter.now == old bus.meter.now
-  claim are_offers(result, offers, bus.meter.now) and answers_in(result, network) == result
+  claim (old events).is_prefix_of(events) and bus.meter.now == old bus.meter.now
+  claim bus.history == old bus.history + events[old events.size..]
+  claim are_offers(events[old events.size..], offers, bus.meter.now)
+  claim answers_in(events, network) == answers_in(old events, network) + events[old events.size..]
   claim every stand_ins: StandIns, turn: Size {
     if stand_ins.network == network and stand_ins.is_at_turn(turn, old bus) {
       stand_ins.is_at_turn(turn, bus)
     }
   }
 
-  var events = List<Event>()
   for offer in offers {
     if network.controllers[network.messages[offer.message].sender].is_stand_in() {
       panic("a controller can offer only its own messages")
@@ -224,8 +225,6 @@ fn take_answer(edit bus: Bus, offers: [Offer], network: Network) -> List<Event> 
 
     events.push(bus.offer(offer))
   }
-
-  events
 }
 
 // Runs the wire once this microsecond's offers have been made, with the stand-ins' on the way.
@@ -296,7 +295,7 @@ fn Simulation.take_last_offers(edit self) -> List<Event> {
   claim are_answers(result, @nodes, @bus.meter.now)
 
   var events = List<Event>()
-  for node in @nodes { events.append(take_answer(edit @bus, node.offers, @network)) }
+  for node in @nodes { take_answer(edit @bus, node.offers, @network, edit events) }
 
   events
 }
