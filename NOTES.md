@@ -1,31 +1,35 @@
 # Notes
 
 ## Open questions
-None.
+- Should each of several withdrawn offers of a `queued` message keep a clock of its own? The ticket says that they're one wait, and also that offering a withdrawn message again never restarts its clock. If two blocks are withdrawn and both are offered again, the first takes over the oldest clock and the second starts a new one, as after two refusals. So the second can be on time, though it's late by its first offer.
 
 ## Rules that must always hold
 1. Whenever the wire is free, the highest-priority waiting message goes next, at once, including one that was offered at that very microsecond.
 2. A transmission is never interrupted, and what it carries doesn't change on the way.
 3. The computer's own scheduling never changes who wins, or anything else in the report.
-4. Every offered message is counted exactly once: as delivered, overwritten, refused or still waiting.
+4. Every offered message is counted exactly once: as delivered, overwritten, refused or still waiting. A withdrawn one counts as refused.
 5. A controller never holds more messages than it has mailboxes, and is refused only when they're all full.
 6. No missed deadline is hidden, and the parts of a miss add up to exactly its delay.
 7. No controller is left running after the run, however it ends.
 8. Traffic is blamed for exactly the time in which the late offer had a mailbox or its sender had none free.
 9. A stand-in offers each message exactly once for each time that it's due in the run, and otherwise only as a retry.
 10. Time never passes while a stand-in has both a free mailbox and a refusal to retry, so its misses never say `no retry`.
+11. An offer that's reported as withdrawn is never delivered, and the others keep their order and payloads.
+12. Withdrawing a message and offering it again never restarts its clock. Its withdrawals and refusals that await a retry are one wait, on the oldest clock.
 
 ## Other rules
 - Ticks come at 0, `tick_us` and so on, up to but not including the end of the run. The wire runs between them, to the microsecond.
 - Within one microsecond, a delivery comes first and frees its mailbox. Then come the offers, in the bus file's order of controllers, whether they run or stand in. Then the wire is given out.
-- A controller's offers get mailboxes in the order that it wrote them. An urgent one never evicts another message.
+- A controller's offers and withdrawals take effect in the order that it wrote them. An urgent offer never evicts another message.
+- An offer that's on the wire can't be withdrawn. One that would get the wire in that very microsecond still can.
 - A delivery exactly at its deadline is on time. A message that's undelivered when the run ends is a miss once its deadline has been reached.
 - A message that's on the wire when the run ends counts as still waiting.
-- A wait counts as one miss, however many offers were overwritten or refused during it. A refusal that's retried in time isn't a miss, and one that's never retried is.
+- A wait counts as one miss, however many offers were overwritten, refused or withdrawn during it. A refusal or a withdrawal that's retried in time isn't a miss, and one that's never retried is.
 - A miss's parts are listed longest first. In a tie, the most urgent message comes first, and the "no retry" line last.
+- A frame counts once in a miss, even if withdrawals split its blamed time into several parts.
 - The "crowded out by" line names the three largest rivals. It adds up the blamed time of all of a message's misses, so traffic that delayed two of its offers counts twice. It's left out if no other message was blamed.
 - Offers that a controller makes in its answer to `stop` are counted, but never sent. `done` is optional there.
-- A controller that exits early, writes a bad line or goes over a limit ends the run, and none of that tick's offers are counted, nor do stand-ins make any in it. If several fail in one tick, the first in the bus file is named.
+- A controller that exits early, writes a bad line or goes over a limit ends the run, and none of that tick's offers or withdrawals count, nor do stand-ins make any in it. If several fail in one tick, the first in the bus file is named.
 - A pause of the whole run, as by Ctrl-Z, uses up at most a twentieth of `--timeout`, however long it is.
 - A line, with its LF or CR LF, may be 1,024 bytes longer than the longest name and payload that its controller can offer.
 - A sender receives its own message only if it subscribes to it.
