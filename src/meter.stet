@@ -4,13 +4,14 @@ import ./network { MessageId }
 
 pub data Transmission { message: MessageId, ends: Int }
 
-data Usage { time: Int = 0, finished: Int = 0 }
+// A frame is counted when it's first shown.
+data Usage { time: Int = 0, frames: Int = 0 }
 
 pub type Meter {
   pub readonly now: Int = 0,
-  pub readonly idle: Int = 0,     // The time in which it was shown no traffic.
-  usage: Frozen<List<Usage>>,     // Readings share this until there's more traffic.
-  unfinished: MessageId? = none,  // The frame of the latest microsecond, unless it ended then.
+  pub readonly idle: Int = 0,                 // The time in which it was shown no traffic.
+  usage: Frozen<List<Usage>>,                 // Readings share this until there's more traffic.
+  pub readonly latest: Transmission? = none,  // The last frame that it was shown any of.
 }
   claim @now == @idle + @usage.sum(used => used.time)
 
@@ -42,7 +43,7 @@ pub fn Meter.new(message_count: Size) -> Meter {
   Meter { usage: Frozen.of(List.filled(message_count, Usage {})) }
 }
 
-// A meter may join a frame partway, but then has to be shown the rest of it.
+// A meter may be shown any parts of a frame.
 pub fn Meter.advance(edit self, to: Int, shown: Transmission?) {
   require @now <= to
 
@@ -53,17 +54,25 @@ pub fn Meter.advance(edit self, to: Int, shown: Transmission?) {
   if to == @now { return }
   elapsed = to - @now
   @now = to
-  @unfinished = none
   if shown is some(frame) {
+    is_new = @latest != frame
     @usage.edit_value(usage => {
       usage[frame.message].time += elapsed
-      if to == frame.ends { usage[frame.message].finished += 1 }
+      if is_new { usage[frame.message].frames += 1 }
     })
 
-    if to < frame.ends { @unfinished = frame.message }
+    @latest = frame
   } else {
     @idle += elapsed
   }
+}
+
+// Whether it has been shown any of a frame since `earlier`, if that frame had begun by then.
+//
+// Totals can't tell a frame from a later one of its message. So if a reading is taken during a
+// frame, and the meter is shown no more of that one, the reading is good only until the frame ends.
+pub fn Meter.has_seen_more(self, frame: Transmission, earlier: Meter) -> Bool {
+  earlier.now < frame.ends and @usage[frame.message].time > earlier.usage[frame.message].time
 }
 
 pub fn Meter.traffic_since(self, earlier: Meter) -> Traffic {
@@ -74,10 +83,13 @@ pub fn Meter.traffic_since(self, earlier: Meter) -> Traffic {
   var shares = List<Share>()
   for id, used in @usage.value {
     before = earlier.usage[id]
-    shares.push(Share { time: used.time - before.time, frames: used.finished - before.finished })
+    shares.push(Share { time: used.time - before.time, frames: used.frames - before.frames })
   }
 
-  if earlier.now < @now and @unfinished is some(id) { shares[id].frames += 1 }
+  if earlier.latest is some(frame) and @has_seen_more(frame, earlier) {
+    shares[frame.message].frames += 1
+  }
+
   Traffic { unblamed: @idle - earlier.idle, shares }
 }
 
@@ -95,4 +107,21 @@ test "a period has the parts of the frames at its edges" {
   }
 
   expect meter.traffic_since(meter) == Traffic { unblamed: 0, shares: [Share {}, Share {}] }
+}
+
+test "a frame that's shown in parts counts once, in each period that has any of them" {
+  var meter = Meter(1)
+  frame = Transmission { message: 0, ends: 100 }
+  meter.advance(10, frame)
+  meter.advance(20, none)
+  between = copy meter
+  meter.advance(30, frame)
+  after = copy meter
+  meter.advance(100, none)
+  expect meter.traffic_since(Meter(1)).shares == [Share { time: 20, frames: 1 }]
+  expect meter.traffic_since(between).shares == [Share { time: 10, frames: 1 }]
+  expect meter.traffic_since(after).shares == [Share {}]
+
+  meter.advance(200, Transmission { message: 0, ends: 200 })
+  expect meter.traffic_since(between).shares == [Share { time: 110, frames: 2 }]
 }
