@@ -6,7 +6,7 @@ import ./outbox { Outbox, Payload, Room, Verdict }
 
 pub data Offer { message: MessageId, payload: Payload }
 pub data Event { at: Int, message: MessageId, kind: EventKind, payload: Payload }
-pub type EventKind = offered(Verdict) | started | delivered(Delay)
+pub type EventKind = offered(Verdict) | withdrawn | nothing_to_withdraw | started | delivered(Delay)
 
 // A controller's mailboxes.
 data Sender {
@@ -57,8 +57,9 @@ pub type Bus {
         == @history.count(event => event.message == id and event.kind is :delivered(_))
       and counts.overwritten
         == @history.count(event => event.message == id and event.kind is :offered(:overwrote))
-      and counts.refused
-        == @history.count(event => event.message == id and event.kind is :offered(:refused))
+      and counts.refused == @history.count(
+        event => event.message == id and event.kind is :offered(:refused) | :withdrawn
+      )
   }
 
 // Whether the bus has this network's timing, mailboxes and messages.
@@ -132,7 +133,7 @@ spec fn Bus.is_held_up(self, outbox: Outbox, position: Int) -> Bool {
     or (is_refused and @senders.get(sender)?.mailboxes == held_by(@outboxes, sender))
 }
 
-// Whether this message's latest offer was refused, and its sender has a mailbox free now.
+// Whether this message has a refusal or a withdrawal to retry, and its sender has a mailbox free.
 pub spec fn Bus.has_retry(self, id: Int) -> Bool {
   outbox = @outboxes.get(id) else return false
   sender = @senders.get(outbox.message.sender) else return false
@@ -251,6 +252,22 @@ pub fn Bus.offer(edit self, offer: Offer) -> Event uses nothing {
   event
 }
 
+// Takes a message's newest offer out of its mailbox, unless it's on the wire or there's none.
+pub fn Bus.withdraw(edit self, message: MessageId) -> Event uses nothing {
+  require message < @outboxes.size
+
+  sender = @outboxes[message].message.sender
+  var event = Event { at: @meter.now, message, kind: :nothing_to_withdraw, payload: [] }
+  if @outboxes[message].withdraw(@meter, @senders[sender].meter) is some(payload) {
+    @senders[sender].held -= 1
+    event.kind = :withdrawn
+    event.payload = payload
+  }
+
+  @history = proof_only(@history + [event])
+  event
+}
+
 pub fn Bus.can_retry(self, message: MessageId) -> Bool {
   claim result == @has_retry(message)
 
@@ -285,7 +302,9 @@ pub fn Bus.step(edit self, until: Int) -> Event? uses nothing {
   }
 
   claim if result is some(event) {
-    @history == old @history + [event] and event.kind is not :offered(_) and event.at == @meter.now
+    @history == old @history + [event]
+      and event.kind is :started | :delivered(_)
+      and event.at == @meter.now
   } else {
     @history == old @history
   }

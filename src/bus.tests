@@ -109,3 +109,34 @@ test "a refused offer is late unless it's retried in time" {
 
   expect bus.open_delays(speed) == [Delay { since: 0, length: 1000, is_delivered: false, miss }]
 }
+
+test "a withdrawal frees its mailbox at once, and its clock keeps running" {
+  var bus = Bus(samples.car())
+  for _ in 0..2 { _ = bus.verdict(block) }
+  _ = bus.deliveries(100)
+  expect bus.withdraw(block).kind == :withdrawn and bus.verdict(speed) == :accepted
+  expect bus.deliveries(1000) == [(block, 400), (speed, 800)]
+  _ = bus.verdict(block)
+  expect bus.next_delay(block) == Delay { since: 0, length: 1400, is_delivered: true, miss: none }
+}
+
+test "withdrawals and refusals are one wait, on the oldest clock and with the first refusal" {
+  var bus = Bus(samples.car())
+  _ = bus.verdict(brake, 8)
+  for message in [speed, block, block] { _ = bus.verdict(message) }
+  _ = bus.deliveries(100)
+  for message in [speed, block] { _ = bus.withdraw(message) }
+  for _ in 0..3 { _ = bus.verdict(block) }
+  _ = bus.deliveries(200)
+  expect bus.open_delays(block).map(delay => delay.since) == [0, 100, 100]
+
+  for _ in 0..2 { _ = bus.withdraw(block) }
+  _ = bus.deliveries(10_000)
+  delays = bus.open_delays(block)
+  expect delays.size == 1 and delays[0].since == 0
+  expect delays[0].miss?.losses == Losses {
+    refused: 2,
+    withdrawn: 3,
+    holders: [Holder { message: speed, mailboxes: 1 }, Holder { message: block, mailboxes: 1 }],
+  }
+}

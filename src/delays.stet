@@ -9,21 +9,29 @@ pub data Holder { message: MessageId, mailboxes: Int }
 pub data Losses {
   overwritten: Int = 0,
   refused: Int = 0,
+  withdrawn: Int = 0,
   holders: List<Holder> = [],  // What filled the mailboxes at the first refusal.
 }
 
-// A wait begins with an offer and ends with a delivery. If the offer is overwritten or refused, the
-// next one takes over its wait. Otherwise a starved message that's offered often would look prompt.
+pub fn Losses.add(edit self, later: Losses) {
+  if @refused == 0 { @holders = later.holders }
+  @overwritten += later.overwritten
+  @refused += later.refused
+  @withdrawn += later.withdrawn
+}
+
+// A wait begins with an offer and ends with a delivery. If the offer is lost, the next one takes
+// over its wait. Otherwise a starved message that's offered often would look prompt.
 //
-// While it has a mailbox, it reads the wire's meter. Until then it reads its sender's, which is
+// While it has a mailbox, it reads the wire's meter. Otherwise it reads its sender's, which is
 // shown traffic only while all of the sender's mailboxes are full.
 pub type Wait {
   pub readonly since: Int,
   pub losses: Losses = Losses {},
-  start: Meter,                     // Its first reading of the meter that it reads now.
-  before_mailbox: Traffic? = none,  // What it read on its sender's meter, once it has left that.
+  start: Meter,                   // Its first reading of the meter that it reads now.
+  before_start: Traffic? = none,  // What it had read until then, on either meter.
 }
-  claim @start.now == @since + (if @before_mailbox is some(part) { part.total() } else { 0 })
+  claim @start.now == @since + (if @before_start is some(part) { part.total() } else { 0 })
 
 pub data Miss { losses: Losses, traffic: Traffic }
 
@@ -32,19 +40,21 @@ pub data Delay { since: Int, length: Int, is_delivered: Bool, miss: Miss? }
 
 // The time so far that's blamed on `rival`, given the meter that this wait reads now.
 pub spec fn Wait.blame(self, meter: Meter, rival: Int) -> Int {
-  earlier = if @before_mailbox is some(part) { part.time_of(rival) } else { 0 }
+  earlier = if @before_start is some(part) { part.time_of(rival) } else { 0 }
   earlier + meter.time_of(rival) - @start.time_of(rival)
 }
 
 pub fn Wait.new(meter: Meter) -> Wait { Wait { since: meter.now, start: meter } }
 
-// No frame is counted on both meters. A mailbox comes free only as a frame ends, so a sender that
-// has one free now hasn't been full during this frame.
-pub fn Wait.enter_mailbox(edit self, meter: Meter, sender_meter: Meter) {
-  require @before_mailbox is none and sender_meter.now == meter.now
+// Keeps what it has read on one meter, and goes on with another.
+pub fn Wait.change_meter(edit self, from: Meter, to: Meter) {
+  require from.now == to.now
 
-  @before_mailbox = sender_meter.traffic_since(@start)
-  @start = meter
+  claim @since == old @since
+  claim every rival: Int { @blame(to, rival) == (old self).blame(from, rival) }
+
+  @before_start = @traffic(from)
+  @start = to
 }
 
 pub fn Wait.measure(self, meter: Meter, deadline: Span, is_delivered: Bool) -> Delay {
@@ -73,6 +83,6 @@ pub fn Wait.measure(self, meter: Meter, deadline: Span, is_delivered: Bool) -> D
 
 fn Wait.traffic(self, meter: Meter) -> Traffic {
   var traffic = meter.traffic_since(@start)
-  if @before_mailbox is some(part) { traffic.add(part) }
+  if @before_start is some(part) { traffic.add(part) }
   traffic
 }

@@ -12,6 +12,8 @@ pub type Verdict = accepted | overwrote | refused
 pub type Room = free | full(List<Holder>)
 
 pub data Pending { payload: Payload, wait: Wait }
+
+// A withdrawn offer counts as refused.
 pub data Counts { offered: Int = 0, delivered: Int = 0, overwritten: Int = 0, refused: Int = 0 }
 
 pub type Outbox {
@@ -119,9 +121,26 @@ pub fn Outbox.offer(
     return :refused
   }
 
-  if edit @refused_wait is some(wait) { wait.enter_mailbox(meter, sender_meter) }
+  if edit @refused_wait is some(wait) { wait.change_meter(from: sender_meter, to: meter) }
   @queue.push_back(Pending { payload, wait: @refused_wait.take() else Wait(meter) })
   :accepted
+}
+
+// Takes back the newest offer that hasn't reached the wire, and returns what it carried. From now
+// on it's like a refused one.
+pub fn Outbox.withdraw(edit self, meter: Meter, sender_meter: Meter) -> Payload? {
+  require sender_meter.now == meter.now
+
+  var newest = try @queue.pop_back()
+  newest.wait.change_meter(from: meter, to: sender_meter)
+  newest.wait.losses.withdrawn += 1
+
+  // A wait that already needs a retry began while this one had its mailbox, so this one covers all
+  // of its time and blame.
+  if @refused_wait is some(later) { newest.wait.losses.add(later.losses) }
+  @refused_wait = newest.wait
+  @counts.refused += 1
+  newest.payload
 }
 
 // Puts the oldest offer on the wire, and returns what it carries.

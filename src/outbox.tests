@@ -30,3 +30,14 @@ test "queued offers all go, oldest first" {
   expect outbox.start_sending() == [1] and outbox.finish() == [1]
   expect outbox.start_sending() == [2, 2] and outbox.finish() == [2, 2]
 }
+
+test "offers are withdrawn newest first, but never from the wire" {
+  var outbox = Outbox(Message { ..samples.message("block", 1, 0), is_queued: true })
+  for serial in 1..=3 { _ = outbox.put([u8(serial)], true) }
+  _ = outbox.start_sending()
+  expect outbox.withdraw(Meter(1), Meter(1)) is some([3])
+  expect outbox.withdraw(Meter(1), Meter(1)) is some([2])
+  expect outbox.withdraw(Meter(1), Meter(1)) is none
+  expect outbox.finish() == [1]
+  expect outbox.counts == Counts { offered: 3, delivered: 1, refused: 2 }
+}

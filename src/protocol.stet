@@ -65,7 +65,12 @@ pub spec fn news_for(controller: Int, network: Network, event: Event) -> [u8] {
     } else {
       []
     }
-    :started => []
+    :withdrawn => if is_sender {
+      line_about(event, "withdrawn".bytes, message.name.bytes)
+    } else {
+      []
+    }
+    :nothing_to_withdraw | :started => []
     :delivered(_) => {
       sent = if is_sender { line_about(event, "sent".bytes, message.name.bytes) } else { [] }
       received = line_about(event, "received".bytes, message.name.bytes)
@@ -88,7 +93,8 @@ pub fn announce(network: Network, event: Event, edit news: [Text]) {
   message = network.messages[event.message]
   match event.kind {
     :offered(verdict) => news[message.sender].add(event_line(verdict.name, message.name, event))
-    :started => {}
+    :withdrawn => news[message.sender].add(event_line("withdrawn", message.name, event))
+    :nothing_to_withdraw | :started => {}
     :delivered(_) => {
       news[message.sender].add(event_line("sent", message.name, event))
       received = event_line("received", message.name, event)

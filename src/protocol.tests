@@ -41,3 +41,11 @@ test "the sender hears what became of an offer, and only subscribers receive it"
 
     """
 }
+
+test "only the sender hears of a withdrawal, and only if there was something to take back" {
+  network = samples.car()
+  var bus = Bus(network), heard: List<Text> = ["", ""]
+  _ = bus.offer(Offer { message: brake, payload: [7] })
+  for _ in 0..2 { announce(network, bus.withdraw(brake), edit heard) }
+  expect heard == ["withdrawn 0 brake 07\n", ""]
+}

@@ -13,6 +13,8 @@ expect ms(0) == "0.000 ms" and ms(12_034) == "12.034 ms"
 pub fn trace_line(network: Network, event: Event) -> Text {
   verb: Str = match event.kind {
     :offered(verdict) => verdict.name
+    :withdrawn => "withdrawn"
+    :nothing_to_withdraw => return ""
     :started => "started"
     :delivered(_) => "delivered"
   }
@@ -43,6 +45,10 @@ pub fn explain_miss(network: Network, id: MessageId, delay: Delay, miss: Miss) -
     sender = network.controllers[message.sender].name
     text.add("    refused {losses.refused.with_noun("time")}, ")
     text.add("first when {sender}'s mailboxes held {holders.join(", ")}\n")
+  }
+
+  if losses.withdrawn > 0 {
+    text.add("    withdrawn {losses.withdrawn.with_noun("time")}\n")
   }
 
   text

@@ -7,6 +7,7 @@ test "a miss lists every cause, longest first" {
     losses: Losses {
       overwritten: 1,
       refused: 3,
+      withdrawn: 2,
       holders: [Holder { message: block, mailboxes: 2 }],
     },
     traffic: Traffic {
@@ -28,6 +29,7 @@ test "a miss lists every cause, longest first" {
         0.050 ms  no retry after a refusal, though a mailbox was free
         overwritten 1 time
         refused 3 times, first when rear's mailboxes held 2 block
+        withdrawn 2 times
 
     """
 }
