@@ -24,6 +24,7 @@ pub type Bus {
   pub readonly outboxes: List<Outbox>,  // and an outbox for each message.
   pub readonly meter: Meter,            // This is shown all of the wire's traffic.
   wire: Transmission? = none,
+  has_withdrawal: Bool = false,  // Whether there has been one since the last delivery.
   pub readonly history: ProofOnly<List<Event>> = proof_only([]),  // Every event so far.
 }
   // No controller holds more offers than it has mailboxes.
@@ -260,6 +261,7 @@ pub fn Bus.withdraw(edit self, message: MessageId) -> Event uses nothing {
   var event = Event { at: @meter.now, message, kind: :nothing_to_withdraw, payload: [] }
   if @outboxes[message].withdraw(@meter, @senders[sender].meter) is some(payload) {
     @senders[sender].held -= 1
+    @has_withdrawal = true
     event.kind = :withdrawn
     event.payload = payload
   }
@@ -492,10 +494,18 @@ fn Bus.finish(edit self, current: Transmission) -> Event {
   require @wire == current
 
   advance_meters(edit @meter, edit @senders, current.ends, current)
+  if @has_withdrawal { close_frame(edit @outboxes, @senders, current) }
+  @has_withdrawal = false
   @wire = none
   @senders[@outboxes[current.message].message.sender].held -= 1
   (payload, delay) = @outboxes[current.message].finish_sending(@meter)
   event = Event { at: @meter.now, message: current.message, kind: :delivered(delay), payload }
   @history = proof_only(@history + [event])
   event
+}
+
+fn close_frame(edit outboxes: [Outbox], senders: [Sender], frame: Transmission) {
+  for edit outbox in outboxes {
+    outbox.close_frame(frame, senders[outbox.message.sender].meter)
+  }
 }

@@ -140,3 +140,33 @@ test "withdrawals and refusals are one wait, on the oldest clock and with the fi
     holders: [Holder { message: speed, mailboxes: 1 }, Holder { message: block, mailboxes: 1 }],
   }
 }
+
+test "a frame counts once, however often withdrawals interrupt its blame" {
+  var bus = Bus(samples.car(mailboxes: 1))
+  _ = bus.verdict(brake, 8)
+  for round, message in [speed, each(speed, block), each(speed, block)] {
+    _ = bus.verdict(message)
+    _ = bus.deliveries(200 * round + 100)
+    _ = bus.withdraw(message)
+    _ = bus.deliveries(200 * round + 200)
+  }
+
+  // A later frame of the same message is another frame.
+  _ = bus.deliveries(1200)
+  for message in [brake, block] { _ = bus.verdict(message) }
+  _ = bus.deliveries(1600)
+  expect bus.open_delays(speed)[0].miss?.traffic
+    == Traffic { unblamed: 900, shares: [Share { time: 700, frames: 2 }, Share {}, Share {}] }
+}
+
+test "a frame isn't counted for a refusal if a withdrawal makes room in that microsecond" {
+  var bus = Bus(samples.car(mailboxes: 1))
+  for message in [brake, block] { _ = bus.verdict(message, 8) }
+  _ = bus.deliveries(100)
+  expect bus.verdict(speed) == :refused and bus.withdraw(block).kind == :withdrawn
+  _ = bus.deliveries(1200)
+  for message in [brake, block] { _ = bus.verdict(message) }
+  _ = bus.deliveries(1600)
+  expect bus.open_delays(speed)[0].miss?.traffic
+    == Traffic { unblamed: 1100, shares: [Share { time: 400, frames: 1 }, Share {}, Share {}] }
+}

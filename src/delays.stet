@@ -1,5 +1,5 @@
 // How long subscribers waited for a message, and why, if that was too long.
-import ./meter { Meter, Traffic }
+import ./meter { Meter, Traffic, Transmission }
 import ./network { MessageId, Span }
 
 // A message whose offers occupied some of their sender's mailboxes.
@@ -28,8 +28,9 @@ pub fn Losses.add(edit self, later: Losses) {
 pub type Wait {
   pub readonly since: Int,
   pub losses: Losses = Losses {},
-  start: Meter,                   // Its first reading of the meter that it reads now.
-  before_start: Traffic? = none,  // What it had read until then, on either meter.
+  start: Meter,                        // Its first reading of the meter that it reads now.
+  before_start: Traffic? = none,       // What it had read until then, on either meter.
+  last_counted: Transmission? = none,  // The last frame in that.
 }
   claim @start.now == @since + (if @before_start is some(part) { part.total() } else { 0 })
 
@@ -53,8 +54,15 @@ pub fn Wait.change_meter(edit self, from: Meter, to: Meter) {
   claim @since == old @since
   claim every rival: Int { @blame(to, rival) == (old self).blame(from, rival) }
 
-  @before_start = @traffic(from)
+  if @start.now != from.now { @before_start = @traffic(from) }
+  if from.has_seen_traffic(@start) { @last_counted = from.latest }
   @start = to
+}
+
+// A withdrawal can hide the rest of a frame from a sender's meter. If this wait began to read that
+// during the frame, it has to find out whether it did, before any later frame is added in.
+pub fn Wait.close_frame(edit self, frame: Transmission, meter: Meter) {
+  if @start.latest == frame or @last_counted == frame { @change_meter(from: meter, to: meter) }
 }
 
 pub fn Wait.measure(self, meter: Meter, deadline: Span, is_delivered: Bool) -> Delay {
@@ -84,5 +92,11 @@ pub fn Wait.measure(self, meter: Meter, deadline: Span, is_delivered: Bool) -> D
 fn Wait.traffic(self, meter: Meter) -> Traffic {
   var traffic = meter.traffic_since(@start)
   if @before_start is some(part) { traffic.add(part) }
+
+  // A frame that's blamed both before and after `start` counts once.
+  if @last_counted is some(frame) and meter.has_seen_more(frame, @start) {
+    traffic.shares[frame.message].frames -= 1
+  }
+
   traffic
 }

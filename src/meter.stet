@@ -67,6 +67,10 @@ pub fn Meter.advance(edit self, to: Int, shown: Transmission?) {
   }
 }
 
+pub fn Meter.has_seen_traffic(self, earlier: Meter) -> Bool {
+  @now - @idle > earlier.now - earlier.idle
+}
+
 // Whether it has been shown any of a frame since `earlier`, if that frame had begun by then.
 //
 // Totals can't tell a frame from a later one of its message. So if a reading is taken during a

@@ -1,11 +1,12 @@
 // Compares the bus with a slow model, which moves one microsecond at a time and forgets nothing.
+import random
 import ./bus { Bus, Offer }
 import ./delays { Holder, Losses, Miss }
 import ./meter { Share, Traffic }
 import ./network { Message, Network, Timing }
 import ./samples
 
-pub type Fate = waiting | sending | delivered | overwritten | refused
+pub type Fate = waiting | sending | delivered | overwritten | refused | withdrawn
 
 pub data Entry {
   message: Size,
@@ -13,6 +14,7 @@ pub data Entry {
   payload: List<u8>,
   fate: Fate,
   holders: List<Holder>,   // What its sender's mailboxes held when it was offered.
+  lost_at: Int? = none,    // When it was overwritten or withdrawn.
   served_at: Int? = none,  // When it was delivered, or else the offer that took its place.
 }
 
@@ -59,6 +61,7 @@ pub fn Model.offer(edit self, message: Size, payload: List<u8>) {
     for edit entry in @entries {
       if entry.message == message and entry.fate is :waiting {
         entry.fate = :overwritten
+        entry.lost_at = @history.size
         verb = "overwrote"
       }
     }
@@ -69,6 +72,14 @@ pub fn Model.offer(edit self, message: Size, payload: List<u8>) {
   @entries.push(Entry { message, at: @history.size, payload, fate, holders })
   if fate is :refused { verb = "refused" }
   @note(verb, @entries[@entries.size - 1])
+}
+
+pub fn Model.withdraw(edit self, message: Size) {
+  newest = @entries.find_last_where(entry => entry.message == message and entry.fate is :waiting)
+    else return
+  @entries[newest].fate = :withdrawn
+  @entries[newest].lost_at = @history.size
+  @note("withdrawn", @entries[newest])
 }
 
 fn Model.is_due(self, message: Message) -> Bool {
@@ -140,7 +151,7 @@ fn Model.waits(self, message: Int) -> List<List<Entry>> {
   for entry in @entries {
     if entry.message != message or entry.served_at is not none { continue }
     if joins { waits[waits.size - 1].push(entry) } else { waits.push([entry]) }
-    joins = entry.fate is :overwritten | :refused
+    joins = entry.fate is :overwritten | :refused | :withdrawn
   }
 
   waits
@@ -151,6 +162,7 @@ fn Model.miss(self, wait: [Entry]) -> Miss {
   losses = Losses {
     overwritten: wait.count(entry => entry.fate is :overwritten),
     refused: refusals.size,
+    withdrawn: wait.count(entry => entry.fate is :withdrawn),
     holders: refusals.first()?.holders else [],
   }
 
@@ -164,7 +176,9 @@ fn Model.blame(self, wait: [Entry]) -> Traffic {
   var traffic = Traffic { unblamed: 0, shares: List.filled(@network.messages.size, Share {}) }
   var frames = Set<Int>()
   for time in wait[0].at..@history.size {
-    has_mailbox = wait.any(entry => entry.at <= time and entry.fate is not :refused)
+    has_mailbox = wait.any(
+      entry => entry.at <= time < (entry.lost_at else @history.size) and entry.fate is not :refused
+    )
     if has_mailbox or @history[time].is_full[sender] {
       frame = @history[time].sending else panic("the wire is busy while any mailbox is in use")
       edit share = traffic.shares[@entries[frame].message]
@@ -187,7 +201,7 @@ pub fn Model.open_delays(self, message: Int) -> List<(Int, Miss?)> {
 }
 
 type Few = Int where 0 <= it <= 3
-type Step = offer(message: Few, bytes: Few) | run(Few)
+type Step = offer(message: Few, bytes: Few) | withdraw(message: Few) | run(Few)
 data Kind { priority: u8, is_rear: Bool, is_queued: Bool, slack: Few }
 
 fn tiny_network(kinds: [Kind; 4], mailboxes: [Few; 2]) -> Network {
@@ -206,8 +220,7 @@ fn tiny_network(kinds: [Kind; 4], mailboxes: [Few; 2]) -> Network {
   network
 }
 
-test "the bus agrees with the model" (kinds: [Kind; 4], mailboxes: [Few; 2], steps: List<Step>) {
-  network = tiny_network(kinds, mailboxes)
+fn expect_agreement(network: Network, steps: [Step]) {
   var bus = Bus(network), model = Model { network }, deliveries = List<Delivery>()
   for serial, step in steps {
     match step {
@@ -215,6 +228,10 @@ test "the bus agrees with the model" (kinds: [Kind; 4], mailboxes: [Few; 2], ste
         payload = List.filled(bytes, u8.wrap(serial))
         _ = bus.offer(Offer { message, payload })
         model.offer(message, payload)
+      }
+      :withdraw(message) => {
+        _ = bus.withdraw(message)
+        model.withdraw(message)
       }
       :run(time) => {
         for _ in 0..time { model.pass_microsecond() }
@@ -243,7 +260,24 @@ test "the bus agrees with the model" (kinds: [Kind; 4], mailboxes: [Few; 2], ste
     expect outbox.counts.offered == entries.size
     expect outbox.counts.delivered == entries.count(entry => entry.fate is :delivered)
     expect outbox.counts.overwritten == entries.count(entry => entry.fate is :overwritten)
-    expect outbox.counts.refused == entries.count(entry => entry.fate is :refused)
+    expect outbox.counts.refused == entries.count(entry => entry.fate is :refused | :withdrawn)
     expect outbox.waiting() == entries.count(entry => entry.fate is :waiting | :sending)
   }
+}
+
+test "the bus agrees with the model" (kinds: [Kind; 4], mailboxes: [Few; 2], steps: List<Step>) {
+  expect_agreement(tiny_network(kinds, mailboxes), steps)
+}
+
+test "they agree when mailboxes fill and empty during a frame" (kinds: [Kind; 4], seed: u32) {
+  var rng = random.new(seed)
+  var network = tiny_network(kinds, [rng.below(3), rng.below(3)])
+  network.timing.frame_us = 2 + rng.below(6)
+  steps = List.filled_by(80, _ => match rng.below(7) {
+    0..=2 => Step.offer(rng.below(4), rng.below(2))
+    3..=4 => Step.withdraw(rng.below(4))
+    else => Step.run(1 + rng.below(2))
+  })
+
+  expect_agreement(network, steps)
 }

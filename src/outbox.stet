@@ -1,6 +1,6 @@
 // The offers of one message, from when they're made until they're delivered or lost.
 import ./delays { Delay, Holder, Wait }
-import ./meter { Meter }
+import ./meter { Meter, Transmission }
 import ./network { Message }
 
 pub type Payload = List<u8>
@@ -156,6 +156,10 @@ pub fn Outbox.finish_sending(edit self, meter: Meter) -> (Payload, Delay) {
   sent = @on_wire.take() else panic("only a transmission that started can finish")
   @counts.delivered += 1
   (sent.payload, sent.wait.measure(meter, @message.deadline, is_delivered: true))
+}
+
+pub fn Outbox.close_frame(edit self, frame: Transmission, sender_meter: Meter) {
+  if edit @refused_wait is some(wait) { wait.close_frame(frame, sender_meter) }
 }
 
 // The delays so far of the waits that haven't ended, oldest first.
