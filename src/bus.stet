@@ -5,8 +5,16 @@ import ./network { ControllerId, MailboxCount, MessageId, Network, Timing }
 import ./outbox { Outbox, Payload, Room, Verdict }
 
 pub data Offer { message: MessageId, payload: Payload }
+pub type Request = offer(Offer) | withdraw(MessageId)
 pub data Event { at: Int, message: MessageId, kind: EventKind, payload: Payload }
 pub type EventKind = offered(Verdict) | withdrawn | nothing_to_withdraw | started | delivered(Delay)
+
+pub fn Request.message(self) -> MessageId {
+  match self {
+    :offer(offer) => offer.message
+    :withdraw(message) => message
+  }
+}
 
 // A controller's mailboxes.
 data Sender {

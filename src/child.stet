@@ -3,7 +3,7 @@ import exec
 import net
 import streams
 import tasks
-import ./bus { Offer }
+import ./bus { Request }
 import ./network { ControllerId, Network }
 import ./protocol { Line, Mistake, Vocabulary }
 
@@ -56,18 +56,18 @@ pub type Child {
   patience: Patience,
   pub readonly news: Text = "",  // The lines to send with the next tick.
   lines_read: ProofOnly<List<RawLine>> = proof_only([]),
-  pub readonly latest_answer: ProofOnly<List<Offer>> = proof_only([]),
+  pub readonly latest_answer: ProofOnly<List<Request>> = proof_only([]),
 }
 
-// Whether the lines that were read from position `first` on are just these offers, and then a
+// Whether the lines that were read from position `first` on are just these requests, and then a
 // `done` or nothing.
-pub spec fn Child.wrote(self, offers: [Offer], first: Int, now: Int) -> Bool {
+pub spec fn Child.wrote(self, requests: [Request], first: Int, now: Int) -> Bool {
   0 <= first
-    and first + offers.size <= @lines_read.size <= first + offers.size + 1
+    and first + requests.size <= @lines_read.size <= first + requests.size + 1
     and every at in first..@lines_read.size {
       line = @lines_read[at].meaning(@vocabulary, now)
-      if at - first < offers.size {
-        line == Line.offer(offers[at - first])
+      if at - first < requests.size {
+        line == Line.request(requests[at - first])
       } else {
         line == Line.done
       }
@@ -99,9 +99,9 @@ pub fn Child.start(network: Network, id: ControllerId, folder: Path, patience: P
 
 pub fn Child.tell(edit self, lines: Str) { @news.add(lines) }
 
-// Sends the news and the tick, and returns the controller's offers in the order it made them.
-pub fn Child.tick(edit self, now: Int) -> List<Offer> {
-  // A tick is only answered by a `done`, and no offer before that is dropped, repeated or moved.
+// Sends the news and the tick, and returns the controller's requests in the order it made them.
+pub fn Child.tick(edit self, now: Int) -> List<Request> {
+  // A tick is only answered by a `done`, and no request before that is dropped, repeated or moved.
   claim if succeeds { @wrote(result, old @lines_read.size, now) }
   claim if succeeds { @lines_read.size == old @lines_read.size + result.size + 1 }
   claim @latest_answer == if succeeds { result } else { old @latest_answer }
@@ -115,20 +115,20 @@ pub fn Child.tick(edit self, now: Int) -> List<Offer> {
 
   prompt = replace(edit @news, "") + protocol.tick_line(now)
   input = @input
-  offers = with_timeout(@patience.timeout, () => {
+  requests = with_timeout(@patience.timeout, () => {
     // Writing first could deadlock with a controller that offers as it reads, once both pipes fill.
     (answer, _) = tasks.all(() => @read_answer(now), () => send(input, prompt))
     if not answer.has_done_line { fail @ending() }
-    answer.offers
+    answer.requests
   })
 
-  @latest_answer = proof_only(offers)
-  offers
+  @latest_answer = proof_only(requests)
+  requests
 }
 
 // Sends the last news and closes the input, and fails unless the controller then exits cleanly.
-// A controller may react to that news before it sees `stop`, so this can return offers too.
-pub fn Child.finish(edit self, now: Int) -> List<Offer> {
+// A controller may react to that news before it sees `stop`, so this can return requests too.
+pub fn Child.finish(edit self, now: Int) -> List<Request> {
   claim if succeeds { @wrote(result, old @lines_read.size, now) }
   claim @latest_answer == if succeeds { result } else { old @latest_answer }
 
@@ -141,7 +141,7 @@ pub fn Child.finish(edit self, now: Int) -> List<Offer> {
 
   prompt = replace(edit @news, "") + protocol.stop_line(now)
   input = @input
-  offers = with_timeout(@patience.timeout + grace, () => {
+  requests = with_timeout(@patience.timeout + grace, () => {
     (answer, _) = tasks.all(
       () => @read_answer(now),
       () => {
@@ -152,11 +152,11 @@ pub fn Child.finish(edit self, now: Int) -> List<Offer> {
 
     if answer.has_done_line and @next_line() { fail Fault.wrote_after_stop }
     @check_clean_exit()
-    answer.offers
+    answer.requests
   })
 
-  @latest_answer = proof_only(offers)
-  offers
+  @latest_answer = proof_only(requests)
+  requests
 }
 
 pub fn Child.terminate(self) { _ = exec.stop(@process, :term, grace) }
@@ -181,15 +181,15 @@ fn send(input: net.ConnId, text: Str) {
   }
 }
 
-data Answer { offers: List<Offer>, has_done_line: Bool }
+data Answer { requests: List<Request>, has_done_line: Bool }
 
 // Reads up to a `done`, or else to the end of the output.
 fn Child.read_answer(edit self, now: Int) -> Answer {
-  claim if succeeds { @wrote(result.offers, old @lines_read.size, now) }
+  claim if succeeds { @wrote(result.requests, old @lines_read.size, now) }
 
-  var offers = List<Offer>()
+  var requests = List<Request>()
   while @next_line() {
-    invariant @lines_read.size == old @lines_read.size + offers.size
+    invariant @lines_read.size == old @lines_read.size + requests.size
 
     line = @vocabulary.parse(@lines.line(), now) catch mistake {
       // If the output ended partway through the line, a crash may have cut it off.
@@ -197,12 +197,12 @@ fn Child.read_answer(edit self, now: Int) -> Answer {
       fail Fault.bad_line(@lines.line().utf8_lossy(), mistake)
     }
 
-    :offer(offer) = line else return Answer { offers, has_done_line: true }
-    if offers.size == @patience.max_offers { fail Fault.too_many_offers }
-    offers.push(offer)
+    :request(request) = line else return Answer { requests, has_done_line: true }
+    if requests.size == @patience.max_offers { fail Fault.too_many_offers }
+    requests.push(request)
   }
 
-  Answer { offers, has_done_line: false }
+  Answer { requests, has_done_line: false }
 }
 
 // Returns false at the end of the controller's output.

@@ -1,4 +1,5 @@
 import exec { FakeExec, FakeStreams, Script, ScriptStep, Scripts }
+import ./bus { Offer }
 import ./samples { block, speed }
 
 with Exec, Scripts = FakeExec.new(), Net = FakeStreams.new()
@@ -17,8 +18,10 @@ test "a controller gets its news with each tick, and may answer in pieces" {
     :read_to_end,
   ])
   child.tell("first\n")
-  expect child.tick(0)
-    == [Offer { message: block, payload: [1] }, Offer { message: speed, payload: [] }]
+  expect child.tick(0) == [
+    :offer(Offer { message: block, payload: [1] }),
+    :offer(Offer { message: speed, payload: [] }),
+  ]
   child.tell("last\n")
   expect child.finish(1000).is_empty()
   expect Exec.stdin_of(0) == "first\ntick 0\nlast\nstop 1000\n"
@@ -72,7 +75,7 @@ test "a line may be 1,024 bytes longer than the longest name and payload" {
   Exec.register("rear", Script { steps: [:stdout("{line}done 0\n"), :read_to_end] })
   var child = Child.start(network, 1, ".", Patience { timeout: 10s, max_offers: 1 })
   if extra == 1024 {
-    expect child.tick(0) == [Offer { message: speed, payload: List.filled(3000, u8(0xab)) }]
+    expect child.tick(0) == [:offer(Offer { message: speed, payload: List.filled(3000, u8(0xab)) })]
   } else {
     expect child.tick(0) fails :long_line
   }
@@ -91,7 +94,7 @@ test "whether a line is too long doesn't depend on how it arrives" {
 test "a last offer that has no newline isn't lost" {
   var child = rear([:stdout("done 0\n"), :read_to_end, :stdout("offer speed 07")])
   _ = child.tick(0)
-  expect child.finish(1000) == [Offer { message: speed, payload: [7] }]
+  expect child.finish(1000) == [:offer(Offer { message: speed, payload: [7] })]
 }
 
 test "a controller that fails is reported by how it ended, wherever its output was cut off" {

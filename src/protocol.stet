@@ -1,20 +1,20 @@
 // The lines that pass between the bus and a controller. README.md describes them.
 import codec
-import ./bus { Event, Offer }
+import ./bus { Event, Offer, Request }
 import ./network { ControllerId, MessageId, Network }
 
 // A line that a controller writes.
-pub type Line = offer(Offer) | done
+pub type Line = request(Request) | done
 
 pub table Mistake | text: Str {
-  unknown_line    | "a line has to be `offer NAME [HEX]` or `done TIME`"
+  unknown_line    | "a line has to be `offer NAME [HEX]`, `withdraw NAME` or `done TIME`"
   wrong_time      | "that isn't the time of this tick"
   not_its_own     | "it isn't the sender of any message of that name"
   bad_payload     | "a payload has to be pairs of hex digits"
   long_payload    | "that payload is over the message's max_bytes"
 }
 
-// What one controller may offer.
+// What one controller may offer or withdraw.
 pub type Vocabulary { messages: Map<Text, Allowed>, pub readonly max_line_bytes: Size }
 
 data Allowed { id: MessageId, max_bytes: Size }
@@ -38,8 +38,12 @@ pub fn Vocabulary.new(network: Network, controller: ControllerId) -> Vocabulary 
 pub fn Vocabulary.parse(self, line: [u8], now: Int) -> Line {
   text = line.utf8() else fail Mistake.unknown_line
   match text.words().list() {
-    ["offer", name] => :offer(@offer(name, ""))
-    ["offer", name, hex] => :offer(@offer(name, hex))
+    ["offer", name] => :request(:offer(@offer(name, "")))
+    ["offer", name, hex] => :request(:offer(@offer(name, hex)))
+    ["withdraw", name] => {
+      allowed = @messages.get(name) else fail Mistake.not_its_own
+      :request(:withdraw(allowed.id))
+    }
     ["done", time] => if time.to_int() == now { :done } else { fail Mistake.wrong_time }
     else => fail Mistake.unknown_line
   }

@@ -4,17 +4,21 @@ import ./samples { block, brake, speed }
 fn from_rear(line: [u8]) -> Line { Vocabulary(samples.car(), 1).parse(line, 3000) }
 
 test "a controller's lines are read" {
-  expect from_rear("offer speed 0aFF") == :offer(Offer { message: speed, payload: [10, 255] })
-  expect from_rear(" offer\tblock ") == :offer(Offer { message: block, payload: [] })
-  expect from_rear("offer speed 0102030405060708") is :offer(_)
+  expect from_rear("offer speed 0aFF")
+    == :request(:offer(Offer { message: speed, payload: [10, 255] }))
+  expect from_rear(" offer\tblock ") == :request(:offer(Offer { message: block, payload: [] }))
+  expect from_rear("offer speed 0102030405060708") is :request(:offer(_))
+  expect from_rear(" withdraw\tblock ") == :request(:withdraw(block))
   expect from_rear("done 3000") == :done
 }
 
 test "each mistake is caught" {
   expect from_rear(each("", "done", "offer", "offer speed 00 00", "hello")) fails :unknown_line
+  expect from_rear(each("withdraw", "withdraw speed 00")) fails :unknown_line
   expect from_rear([255]) fails :unknown_line
   expect from_rear(each("done 2000", "done soon")) fails :wrong_time
   expect from_rear(each("offer brake", "offer horn")) fails :not_its_own
+  expect from_rear(each("withdraw brake", "withdraw horn")) fails :not_its_own
   expect from_rear(each("offer speed 1", "offer speed zz")) fails :bad_payload
   expect from_rear("offer speed 010203040506070809") fails :long_payload
 }

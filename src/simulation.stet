@@ -1,7 +1,7 @@
 // Keeps the controllers in lockstep with the bus. They work on each tick side by side, but the bus
 // sees nothing until all have answered, and then takes their answers in the bus file's order.
 import tasks
-import ./bus { Bus, Event, Offer }
+import ./bus { Bus, Event, Request }
 import ./child { Child, Fault, Patience }
 import ./network { Controller, ControllerId, Name, Network }
 import ./protocol
@@ -16,10 +16,10 @@ type Node {
   id: ControllerId,
   name: Name,
   child: Child,
-  offers: List<Offer> = [],
+  requests: List<Request> = [],
   fault: Fault? = none,
 }
-  claim @offers == @child.latest_answer
+  claim @requests == @child.latest_answer
 
 pub type Simulation {
   pub readonly network: Network,
@@ -37,18 +37,21 @@ spec fn running_ids(controllers: [Controller]) -> [Int] {
   range_list(0, controllers.size).filter(id => controllers[id].command is not none)
 }
 
-// Whether these events are the controllers' latest offers, each once, in the bus file's order and
+// Whether these events are the controllers' latest requests, each once, in the bus file's order and
 // then in the order that they were written.
 spec fn are_answers(events: [Event], nodes: [Node], now: Int) -> Bool {
-  are_offers(events, nodes.flat_map(node => node.offers), now)
+  are_outcomes(events, nodes.flat_map(node => node.requests), now)
 }
 
-spec fn are_offers(events: [Event], offers: [Offer], now: Int) -> Bool {
-  events.size == offers.size and every at, event in events {
-    event.kind is :offered(_)
-      and event.at == now
-      and event.message == offers[at].message
-      and event.payload == offers[at].payload
+spec fn are_outcomes(events: [Event], requests: [Request], now: Int) -> Bool {
+  events.size == requests.size and every at, event in events {
+    event.at == now and match requests[at] {
+      :offer(offer) => event.kind is :offered(_)
+        and event.message == offer.message
+        and event.payload == offer.payload
+      :withdraw(message) =>
+        event.kind is :withdrawn | :nothing_to_withdraw and event.message == message
+    }
   }
 }
 
@@ -105,9 +108,10 @@ pub fn Simulation.advance(edit self, end: Int) -> List<Event> {
   claim if succeeds { @bus.history == old @bus.history + result }
   claim if succeeds { old @bus.meter.now < @bus.meter.now <= end }
 
-  // There's no other way for time to pass, or for an offer to reach the bus.
+  // There's no other way for time to pass, or for a request to reach the bus.
   claim never uses Bus.step except [StandIns.run_wire]
   claim never uses Bus.offer except [StandIns.take_turn, take_answer]
+  claim never uses Bus.withdraw except [take_answer]
 
   // The controllers are asked at each tick, and at no other time.
   claim ask_all.calls.size == if old @bus.meter.now == old @next_tick { 1 } else { 0 }
@@ -135,7 +139,7 @@ fn Simulation.tick(edit self, end: Int) -> List<Event> {
     @bus.meter.now == min(@next_tick, end)
   }
 
-  // The bus gets every offer of the tick before the wire moves, and no others but the stand-ins'.
+  // The bus gets each request of the tick before the wire moves, and no others but the stand-ins'.
   // - That `ask_all` asks each one once, keeps their order and misses no fault is only tested.
   claim ask_all.calls.size == 1
   claim before ask_all(nodes, _) { identical(nodes, old @nodes) }
@@ -154,7 +158,7 @@ fn Simulation.tick(edit self, end: Int) -> List<Event> {
   }
 
   now = @bus.meter.now
-  ask_all(edit @nodes, (edit node) => node.offers = node.child.tick(now))
+  ask_all(edit @nodes, (edit node) => node.requests = node.child.tick(now))
 
   @next_tick = now + @network.timing.tick_us
   var events = take_tick_offers(edit @bus, edit @stand_ins, @nodes, @network)
@@ -197,20 +201,20 @@ fn take_tick_offers(
     invariant bus.history == old bus.history + events and bus.meter.now == old bus.meter.now
 
     turn = stand_ins.offer_before(node.id, turn, edit bus, edit events)
-    take_answer(edit bus, node.offers, network, edit events)
+    take_answer(edit bus, node.requests, network, edit events)
   }
 
   stand_ins.offer_from(turn, edit bus, edit events)
   events
 }
 
-fn take_answer(edit bus: Bus, offers: [Offer], network: Network, edit events: List<Event>) {
+fn take_answer(edit bus: Bus, requests: [Request], network: Network, edit events: List<Event>) {
   proved require bus.follows(network) and bus.is_taking_offers()
 
   claim bus.follows(network) and bus.is_taking_offers()
   claim (old events).is_prefix_of(events) and bus.meter.now == old bus.meter.now
   claim bus.history == old bus.history + events[old events.size..]
-  claim are_offers(events[old events.size..], offers, bus.meter.now)
+  claim are_outcomes(events[old events.size..], requests, bus.meter.now)
   claim answers_in(events, network) == answers_in(old events, network) + events[old events.size..]
   claim every stand_ins: StandIns, turn: Size {
     if stand_ins.network == network and stand_ins.is_at_turn(turn, old bus) {
@@ -218,12 +222,15 @@ fn take_answer(edit bus: Bus, offers: [Offer], network: Network, edit events: Li
     }
   }
 
-  for offer in offers {
-    if network.controllers[network.messages[offer.message].sender].is_stand_in() {
-      panic("a controller can offer only its own messages")
+  for request in requests {
+    if network.controllers[network.messages[request.message()].sender].is_stand_in() {
+      panic("a controller can offer or withdraw only its own messages")
     }
 
-    events.push(bus.offer(offer))
+    events.push(match request {
+      :offer(offer) => bus.offer(offer)
+      :withdraw(message) => bus.withdraw(message)
+    })
   }
 }
 
@@ -276,7 +283,7 @@ pub fn Simulation.finish(edit self) -> List<Event> {
   claim if succeeds { @bus.history == old @bus.history + result }
   claim @bus.meter.now == old @bus.meter.now
 
-  // As in a tick, the bus gets every offer and no others.
+  // As in a tick, the bus gets every request and no others.
   claim ask_all.calls.size == 1
   claim before ask_all(nodes, _) { identical(nodes, old @nodes) }
   claim before Child.finish(_, at) { at == old @bus.meter.now }
@@ -286,7 +293,7 @@ pub fn Simulation.finish(edit self) -> List<Event> {
   }
 
   now = @bus.meter.now
-  ask_all(edit @nodes, (edit node) => node.offers = node.child.finish(now))
+  ask_all(edit @nodes, (edit node) => node.requests = node.child.finish(now))
   @take_last_offers()
 }
 
@@ -295,7 +302,7 @@ fn Simulation.take_last_offers(edit self) -> List<Event> {
   claim are_answers(result, @nodes, @bus.meter.now)
 
   var events = List<Event>()
-  for node in @nodes { take_answer(edit @bus, node.offers, @network, edit events) }
+  for node in @nodes { take_answer(edit @bus, node.requests, @network, edit events) }
 
   events
 }
