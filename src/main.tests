@@ -1296,12 +1296,13 @@ fn write_shuffled(network: Network, edit rng: random.Rng) {
 data Rehearsal {
   model: Model,
   rng: random.Rng,
+  withdraws: Bool,
   scripts: List<List<ScriptStep>> = [[], [], []],
   inputs: List<Text> = ["", "", ""],
   announced: Size = 0,  // How much of the model's log the controllers have been told.
 }
 
-// Each controller that runs answers this prompt with some offers, and pauses before each line.
+// Each controller that runs answers this prompt with some requests, and pauses before each line.
 fn Rehearsal.ask(edit self, verb: Str) {
   now = @model.history.size
   for id in 0..3 {
@@ -1317,9 +1318,15 @@ fn Rehearsal.ask(edit self, verb: Str) {
     }
 
     var lines = List<Text>()
-    for _ in 0..@rng.below(5) {
+    for _ in 0..@rng.below(if @withdraws { 12 } else { 5 }) {
       message = @rng.below(4)
       if @model.network.messages[message].sender != id { continue }
+      if @withdraws and @rng.below(5) < 2 {
+        @model.withdraw(message)
+        lines.push("withdraw m{message}\n")
+        continue
+      }
+
       payload = List.filled(@rng.below(3), u8.wrap(@model.entries.size))
       @model.offer(message, payload)
       lines.push("offer m{message} {codec.hex(payload)}\n")
@@ -1338,7 +1345,12 @@ fn without_layout(text: Str) -> List<Text> {
 }
 
 // If `breaks` is true, a controller that runs writes a bad line at some point.
-fn expect_as_modeled(network: Network, take rng: random.Rng, breaks: Bool) {
+fn expect_as_modeled(
+  network: Network,
+  take rng: random.Rng,
+  breaks: Bool,
+  withdraws: Bool = false,
+) {
   write_shuffled(network, edit rng)
   running = [0, 1, 2].filter(id => network.controllers[id].command is not none)
   end = 1 + rng.below(24)
@@ -1350,7 +1362,7 @@ fn expect_as_modeled(network: Network, take rng: random.Rng, breaks: Bool) {
 
   last = if culprit is none { end } else { rng.below(end + 1) }
 
-  var rehearsal = Rehearsal { model: Model { network }, rng }
+  var rehearsal = Rehearsal { model: Model { network }, rng, withdraws }
   while rehearsal.model.history.size < last {
     rehearsal.ask("tick")
     rehearsal.model.pass_microsecond()
@@ -1406,5 +1418,19 @@ test "a whole run with stand-ins agrees with the model" (seed: u32, breaks: Bool
 
     for _ in 0..=rng.below(4) { network.controllers[rng.below(3)].command = none }
     expect_as_modeled(network, rng, breaks)
+  })
+}
+
+test "a whole run with withdrawals agrees with the model" (seed: u32, breaks: Bool) {
+  with_tool(() => {
+    var rng = random.new(seed)
+    var network = random_network(edit rng)
+    network.timing.frame_us = 1 + rng.below(8)  // A frame often lasts for several ticks.
+    for id in 0..4 {
+      network.messages[id].schedule = random_schedule(network, id, edit rng)
+    }
+
+    if rng.below(2) == 0 { network.controllers[rng.below(3)].command = none }
+    expect_as_modeled(network, rng, breaks, withdraws: true)
   })
 }

@@ -119,11 +119,15 @@ fn explanation(model: Model, wait: Waited) -> Text {
     text.add("overwritten {losses.overwritten.with_noun("time")}\n")
   }
 
-  if losses.refused == 0 { return text }
-  sender = model.network.controllers[late.sender].name
-  held = losses.holders.map(holder => "{holder.mailboxes} {messages[holder.message].name}")
-  text.add("refused {losses.refused.with_noun("time")}, ")
-  text + "first when {sender}'s mailboxes held {held.join(", ")}\n"
+  if losses.refused > 0 {
+    sender = model.network.controllers[late.sender].name
+    held = losses.holders.map(holder => "{holder.mailboxes} {messages[holder.message].name}")
+    text.add("refused {losses.refused.with_noun("time")}, ")
+    text.add("first when {sender}'s mailboxes held {held.join(", ")}\n")
+  }
+
+  if losses.withdrawn == 0 { return text }
+  text + "withdrawn {losses.withdrawn.with_noun("time")}\n"
 }
 
 fn row(model: Model, id: Size, own: [Waited]) -> Text {
@@ -133,7 +137,7 @@ fn row(model: Model, id: Size, own: [Waited]) -> Text {
     fates.size,
     fates.count(fate => fate is :delivered),
     fates.count(fate => fate is :overwritten),
-    fates.count(fate => fate is :refused),
+    fates.count(fate => fate is :refused | :withdrawn),
     fates.count(fate => fate is :waiting | :sending),
   ].map(count => "{count}")
 
