@@ -45,6 +45,8 @@ pub type Bus {
   claim every outbox in @outboxes {
     every since in outbox.wait_starts() { since <= @meter.now }
   }
+  // A message's waits are in the order that they began.
+  claim every outbox in @outboxes { is_oldest_first(outbox.wait_starts()) }
   // The wire carries one message at a time.
   claim every id, outbox in @outboxes {
     (outbox.on_wire is not none) == (@wire is some(current) and current.message == id)
@@ -69,6 +71,12 @@ pub type Bus {
       and counts.refused == @history.count(
         event => event.message == id and event.kind is :offered(:refused) | :withdrawn
       )
+  }
+  // No offer that got a mailbox leaves it twice, as it would if it were withdrawn and delivered.
+  claim every id, outbox in @outboxes {
+    @history.count(event => event.message == id and event.kind is :offered(:accepted))
+      == @history.count(event => event.message == id and event.kind is :withdrawn | :delivered(_))
+        + outbox.payloads().size
   }
 
 // Whether the bus has this network's timing, mailboxes and messages.
@@ -106,6 +114,12 @@ pub spec fn Bus.wait_lengths(self, id: Int) -> [Int] {
   outbox = @outboxes.get(id) else return []
   delays_in(@history, id).map(delay => delay.length)
     + outbox.wait_starts().map(since => @meter.now - since)
+}
+
+spec fn is_oldest_first(starts: [Int]) -> Bool {
+  every later in 0..starts.size {
+    every earlier in 0..later { starts[earlier] <= starts[later] }
+  }
 }
 
 spec fn held_by(outboxes: [Outbox], controller: Int) -> Int {
@@ -265,6 +279,68 @@ pub fn Bus.offer(edit self, offer: Offer) -> Event uses nothing {
 pub fn Bus.withdraw(edit self, message: MessageId) -> Event uses nothing {
   require message < @outboxes.size
 
+  claim every network: Network {
+    if (old self).follows(network) { @follows(network) }
+  }
+
+  claim @history == old @history + [result]
+  claim result.message == message and result.at == @meter.now
+  claim @wire == old @wire and @meter.now == old @meter.now
+  claim @outboxes.size == old @outboxes.size
+
+  // Any offer that hasn't reached the wire can be taken back, and one that has is left alone.
+  claim if (old @outboxes)[message].queue.size > 0 {
+    result.kind is :withdrawn
+  } else {
+    result.kind is :nothing_to_withdraw
+      and identical(@outboxes, old @outboxes)
+      and identical(@senders, old @senders)
+  }
+
+  claim every id, outbox in @outboxes {
+    before = (old @outboxes)[id]
+    outbox.message == before.message and outbox.on_wire == before.on_wire
+  }
+
+  // The offer that's reported is the newest, and it's gone from those that `step` can deliver. The
+  // others keep their order and their payloads.
+  claim every id, outbox in @outboxes {
+    earlier = (old @outboxes)[id].payloads()
+    if id == message and result.kind is :withdrawn {
+      earlier == outbox.payloads() + [result.payload]
+    } else {
+      earlier == outbox.payloads()
+    }
+  }
+
+  // Its wait goes on. If a later one already needed a retry, they're now one, on the older clock.
+  claim every id, outbox in @outboxes {
+    before = (old @outboxes)[id]
+    if id == message and result.kind is :withdrawn and before.refused_wait is some(later) {
+      before.wait_starts() == outbox.wait_starts() + [later.since]
+        and outbox.refused_wait is some(merged)
+        and merged.since <= later.since
+    } else {
+      before.wait_starts() == outbox.wait_starts()
+    }
+  }
+
+  // Its mailbox is free at once, and no other controller gains one.
+  claim if result.kind is :withdrawn { @has_retry(message) }
+  claim every id, outbox in @outboxes {
+    outbox.message.sender == @outboxes[message].message.sender
+      or @has_retry(id) == (old self).has_retry(id)
+  }
+
+  // Each wait that goes on keeps the blame that it had.
+  claim every id, outbox in @outboxes {
+    every position in 0..outbox.wait_starts().size {
+      every rival: Size {
+        @blame(id, position, rival) == (old self).blame(id, position, rival)
+      }
+    }
+  }
+
   sender = @outboxes[message].message.sender
   var event = Event { at: @meter.now, message, kind: :nothing_to_withdraw, payload: [] }
   if @outboxes[message].withdraw(@meter, @senders[sender].meter) is some(payload) {
@@ -276,6 +352,22 @@ pub fn Bus.withdraw(edit self, message: MessageId) -> Event uses nothing {
 
   @history = proof_only(@history + [event])
   event
+}
+
+// Nothing calls this. It's here for its claim, which is about two calls.
+pub fn offering_again_keeps_clock(take bus: Bus, offer: Offer) -> ProofOnly<Bool> {
+  require offer.message < bus.outboxes.size
+
+  proved require bus.is_taking_offers()
+
+  // An offer that's withdrawn and made again is back in a mailbox, on the clock that it had.
+  claim result
+
+  newest = bus.outboxes[offer.message].queue.last() else return proof_only(true)
+  since = newest.wait.since
+  _ = bus.withdraw(offer.message)
+  _ = bus.offer(offer)
+  proof_only(bus.outboxes[offer.message].queue.last()?.wait.since == since)
 }
 
 pub fn Bus.can_retry(self, message: MessageId) -> Bool {
@@ -439,6 +531,8 @@ pub fn Bus.step(edit self, until: Int) -> Event? uses nothing {
 }
 
 fn advance_meters(edit meter: Meter, edit senders: [Sender], to: Int, wire: Transmission?) {
+  claim meter.now == to and every sender in senders { sender.meter.now == to }
+
   meter.advance(to, wire)
   for edit sender in senders {
     sender.meter.advance(to, if sender.is_full() { wire } else { none })
@@ -513,6 +607,10 @@ fn Bus.finish(edit self, current: Transmission) -> Event {
 }
 
 fn close_frame(edit outboxes: [Outbox], senders: [Sender], frame: Transmission) {
+  claim every id, outbox in outboxes {
+    outbox.has_same_waits((old outboxes)[id], senders.get(outbox.message.sender)?.meter)
+  }
+
   for edit outbox in outboxes {
     outbox.close_frame(frame, senders[outbox.message.sender].meter)
   }

@@ -54,7 +54,7 @@ pub fn Wait.change_meter(edit self, from: Meter, to: Meter) {
   claim @since == old @since
   claim every rival: Int { @blame(to, rival) == (old self).blame(from, rival) }
 
-  if @start.now != from.now { @before_start = @traffic(from) }
+  if @start != from { @before_start = @traffic(from) }
   if from.has_seen_traffic(@start) { @last_counted = from.latest }
   @start = to
 }

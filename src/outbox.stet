@@ -158,7 +158,24 @@ pub fn Outbox.finish_sending(edit self, meter: Meter) -> (Payload, Delay) {
   (sent.payload, sent.wait.measure(meter, @message.deadline, is_delivered: true))
 }
 
+// Whether it has the same offers as `earlier`, on the same clocks and with the same blame.
+pub spec fn Outbox.has_same_waits(self, earlier: Outbox, sender_meter: Meter?) -> Bool {
+  @message == earlier.message
+    and @counts == earlier.counts
+    and identical(@queue, earlier.queue)
+    and identical(@on_wire, earlier.on_wire)
+    and @refused_wait?.since == earlier.refused_wait?.since
+    and @wait_starts() == earlier.wait_starts()
+    and if @refused_wait is some(wait)
+        and earlier.refused_wait is some(before)
+        and sender_meter is some(meter) {
+          every rival: Int { wait.blame(meter, rival) == before.blame(meter, rival) }
+        }
+}
+
 pub fn Outbox.close_frame(edit self, frame: Transmission, sender_meter: Meter) {
+  claim @has_same_waits(old self, sender_meter)
+
   if edit @refused_wait is some(wait) { wait.close_frame(frame, sender_meter) }
 }
 

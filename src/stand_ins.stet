@@ -42,9 +42,12 @@ pub spec fn trigger_times(events: [Event], recurrence: Recurrence) -> [Int] {
   )
 }
 
-// The offers among these events that were made by controllers that run.
+// The withdrawals among these events, and the offers that were made by controllers that run.
 pub spec fn answers_in(events: [Event], network: Network) -> [Event] {
-  events.filter(event => event.kind is :offered(_) and not network.is_from_stand_in(event.message))
+  events.filter(
+    event => event.kind is :withdrawn | :nothing_to_withdraw
+      or (event.kind is :offered(_) and not network.is_from_stand_in(event.message))
+  )
 }
 
 // Whether each stand-in's offer among these events has a schedule, and carries its payload.
@@ -128,7 +131,7 @@ pub fn StandIns.new(network: Network) -> StandIns {
   StandIns { turns, network: proof_only(network) }
 }
 
-// Whether `events` has grown as the bus's history has, and by no offer of a controller that runs.
+// Whether `events` has grown as the bus's history has, and by nothing from a controller that runs.
 pub spec fn are_recorded(
   events: [Event],
   earlier: [Event],
