@@ -148,8 +148,9 @@ pub fn Outbox.start_sending(edit self) -> Payload {
   require @on_wire is none
 
   oldest = @queue.pop_front() else panic("only a message that's waiting can win the wire")
+  payload = copy oldest.payload  // So that the wait, which is larger, is moved and not copied.
   @on_wire = oldest
-  oldest.payload
+  payload
 }
 
 pub fn Outbox.finish_sending(edit self, meter: Meter) -> (Payload, Delay) {
