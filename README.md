@@ -30,9 +30,9 @@ The demo needs Python 3.10. Its engine has a bug, in that a log upload takes all
 | `--for 100ms` | Sets how much simulated time to run. It's required. |
 | `--only engine,dash` | Runs just these controllers. All others [stand in](#stand-ins). |
 | `--quiet` | Leaves out the explanation of each miss. |
-| `--trace` | Prints every offer and transmission too. |
+| `--trace` | Prints every offer, withdrawal and transmission too. |
 | `--timeout 10s` | Sets the real time that a controller may take over one tick. Raise it to use a debugger. |
-| `--max-offers 100000` | Sets how many offers a controller may make in one tick, to stop a runaway loop. |
+| `--max-offers 100000` | Sets how many `offer` and `withdraw` lines a controller may write in one tick, to stop a runaway loop. |
 
 It exits with 0 if no deadline was missed, 1 if one was, and 2 if the run couldn't start. It exits with 3 if a controller failed or output was lost. After a controller's failure or Ctrl-C, it still reports the ticks that were completed. Ctrl-C can also stop a tick that stand-ins keep busy, which is then reported as far as it got.
 
@@ -52,9 +52,9 @@ It exits with 0 if no deadline was missed, 1 if one was, and 2 if the run couldn
 Only `command`, `subscribers`, `queued` and a stand-in's schedule are optional. The commands run in the bus file's folder, with your rights, so use only a bus file that you trust.
 
 - **The wire.** A transmission takes `frame_us` microseconds, and `byte_us` more for each byte. Whenever the wire is free, the waiting message with the lowest `priority` number goes next. No two messages may share a priority.
-- **Mailboxes.** An offer holds one of its sender's mailboxes until it's delivered. A new offer overwrites one of the same message that hasn't reached the wire, unless the message is `queued`, whose offers go in order. Otherwise it needs a free mailbox, or it's refused.
-- **Delays.** A delay runs from the offer to the end of its transmission, and is a miss if it's over the deadline. If an offer is overwritten or refused, its clock keeps running until the offer that takes its place is delivered. `>` marks a delay that hadn't ended when the run did.
-- **Blame.** The wire's traffic is blamed for the time in which a late offer had a mailbox, or its sender had none free. From a refusal until that message's next accepted offer, any time with a mailbox free is listed as `no retry after a refusal, though a mailbox was free`. A frame counts once if any part of it is blamed.
+- **Mailboxes.** An offer holds one of its sender's mailboxes until it's delivered or [withdrawn](#taking-an-offer-back). A new offer overwrites one of the same message that hasn't reached the wire, unless the message is `queued`, whose offers go in order. Otherwise it needs a free mailbox, or it's refused.
+- **Delays.** A delay runs from the offer to the end of its transmission, and is a miss if it's over the deadline. If an offer is overwritten, refused or withdrawn, its clock keeps running until the offer that takes its place is delivered. `>` marks a delay that hadn't ended when the run did.
+- **Blame.** The wire's traffic is blamed for the time in which a late offer had a mailbox, or its sender had none free. From a refusal or a withdrawal until that message's next accepted offer, any time with a mailbox free is listed as `no retry after a refusal, though a mailbox was free`. A frame counts once if any part of it is blamed.
 
 A run of refusals shares one clock, even for a `queued` message, since the bus can't tell a retry from a new block. So if two blocks are refused and only one is retried in time, the other is counted as refused, but isn't a miss.
 
@@ -81,7 +81,7 @@ A message may have one schedule, and then a payload:
 `every_us` is from 1, and `first_us` and `lag_us` from 0, up to 10^15. With a schedule, `max_bytes` can be at most 65,535. A stand-in never offers a message with no schedule, and a controller that runs ignores its messages' schedules.
 
 - **Timing.** A stand-in offers a message at the microsecond that it's due, also between ticks. Within one microsecond, a delivery comes first, then the offers, in the bus file's order of controllers, and then the wire is given out. Stand-ins offer nothing at or after the run's end, nor in a tick that fails. A running subscriber receives their messages with its next tick, so those are held in memory until then.
-- **Retries.** At each microsecond, a stand-in goes through its messages, most urgent first. It offers each at most once: if it's due, or else if its latest offer was refused and a mailbox is free now. A retry counts as another offer, and one that's accepted settles all of that message's earlier refusals.
+- **Retries.** At each microsecond, a stand-in goes through its messages, most urgent first. It offers each at most once: if it's due, or else if its latest offer was refused and a mailbox is free now. A retry counts as another offer, and one that's accepted settles all of that message's earlier refusals. It never withdraws.
 - **Everything else** treats these offers like any others, except that `--max-offers` doesn't limit them. So a `queued` message that's due faster than the wire can carry it fills every mailbox that its sender has. A backlog of millions takes gigabytes, and its report may not be finished in the 5 seconds that it has after Ctrl-C.
 
 ## Writing a controller
@@ -94,23 +94,43 @@ At each tick, it reads what has happened since the last one, and then `tick`:
 | `accepted TIME NAME HEX` | Its offer got a free mailbox. |
 | `overwrote TIME NAME HEX` | Its offer replaced an earlier one. |
 | `refused TIME NAME HEX` | Its offer was dropped, since its mailboxes were full. |
+| `withdrawn TIME NAME HEX` | It took back the offer with this payload. |
 | `sent TIME NAME HEX` | Its message was delivered, and the mailbox is free. |
 | `received TIME NAME HEX` | A message that it subscribes to arrived. |
 | `tick TIME` | It has to answer now. |
 | `stop TIME` | The run is over. Its input ends here, and it has to exit with 0. |
 
-It answers with any number of `offer NAME HEX` lines, and then `done TIME`, with the tick's time. **It has to flush its output after `done`.** [demo/dash.sh](demo/dash.sh) is a whole controller in a few lines. A run repeats exactly, as long as each controller's answers depend only on what it reads.
+It answers with any number of `offer NAME HEX` and `withdraw NAME` lines, and then `done TIME`, with the tick's time. **It has to flush its output after `done`.** [demo/dash.sh](demo/dash.sh) is a whole controller in a few lines. A run repeats exactly, as long as each controller's answers depend only on what it reads.
 
 When a controller exits, any helpers that it started have a second to finish its output, and are then killed. That only warns, since offers after `stop` can't miss a deadline. Any that a helper still held are left out of the counts.
+
+### Taking an offer back
+`withdraw NAME` takes that message's newest offer out of its mailbox, which is free for the very next line. So a driver whose mailboxes are full of log blocks can answer:
+
+    withdraw log_block
+    offer torque 00c8
+    done 65000
+
+With its next tick it reads `withdrawn 65000 log_block HEX`, and can offer that block again later. An offer that's on the wire can't be taken back. If there's nothing to take back, the line does nothing, and has no reply or trace.
+
+From then on, the offer is treated like a refused one:
+- The table counts it under `refused`, and blame is as after a refusal, with the same `no retry` words.
+- Its clock keeps running until the offer that takes its place is delivered. **An offer that's never made again ends as a miss once its deadline is reached.**
+- A message's withdrawals and refusals that await a retry are one wait, on the oldest clock, even if it's `queued`. So if two blocks are withdrawn and both are offered again, the first takes over that clock, and the second starts a new one.
+
+A miss with withdrawals ends with a line such as `withdrawn 2 times`. Its `refused` line tells only of real refusals.
+
+As with `offer`, a name that the controller doesn't send is a bad line, and so is a missing name or an extra word. Each `withdraw` counts toward `--max-offers`, has no effect in a tick that fails, and also works in the answer to `stop`.
 
 ## What's proved and what's tested
 These are proved of the simulated bus:
 - Whenever the wire is free, the most urgent waiting message goes next, at once. No offer is made in a microsecond after the wire has been given out in it.
 - A transmission takes the time that the timing rule gives, is never interrupted, and is delivered as it was sent.
 - A message's offers are delivered in order, with their payloads unchanged. Only the latest can be overwritten, and never if the message is queued.
-- Every offer that reaches the bus is counted once, as delivered, overwritten, refused or waiting.
+- Every offer that reaches the bus is counted once, as delivered, overwritten, refused or waiting. A withdrawn one counts as refused.
+- A withdrawal takes back the message's newest offer, unless that's on the wire, and frees its mailbox at once. The offer that it reports is never delivered, and the others keep their order and payloads.
 - No controller holds more offers than it has mailboxes, and none is refused while it has a free one.
-- A wait begins at its offer's time, and only a delivery ends it. An offer that follows an overwritten or refused one takes over its wait, with the clock still running.
+- A wait begins at its offer's time, and only a delivery ends it, except that a withdrawal joins a message's two waits for a retry into one, on the older clock. An offer that follows an overwritten, refused or withdrawn one takes over its wait, with the clock still running.
 - Every wait is measured, at its delivery or at the end of the run. A delivered one is a miss exactly if it's over its message's deadline, and an open one exactly if it has reached it.
 - The parts of a miss add up to exactly its delay. It blames each message for exactly the time that it was on the wire while the late offer had a mailbox or its sender had none free. The wire is never idle in that time.
 
@@ -119,13 +139,13 @@ These are proved of the stand-ins:
 - Each offer is of a message that has a schedule, and carries that schedule's payload. None is made at or after the run's end.
 - Time never passes while a stand-in has both a free mailbox and a refusal to retry.
 
-Those rely on no running controller offering a stand-in's message, which is checked on every offer.
+Those rely on no running controller offering or withdrawing a stand-in's message, which is checked each time.
 
 These are proved of the run around it:
 - The controllers are asked at each tick, and not between ticks.
-- A controller's answer is exactly the offers on the lines that were read from it, in order.
-- In a completed tick, the bus gets each offer of each answer once, in order, before the wire moves, and gets no others but the stand-ins'. The same goes for the answers to `stop`. A tick that fails leaves the bus as it was.
-- A running controller's news has a `received` line for each delivery that it subscribes to, a line for each verdict on its own offers and each of their deliveries, and nothing else. All of it is passed on once, with the next `tick` or `stop`. Offers made after `stop` get no reply.
+- A controller's answer is exactly the offers and withdrawals on the lines that were read from it, in order.
+- In a completed tick, the bus gets each offer and withdrawal of each answer once, in order, before the wire moves, and gets nothing else but the stand-ins' offers. The same goes for the answers to `stop`. A tick that fails leaves the bus as it was.
+- A running controller's news has a `received` line for each delivery that it subscribes to, a line for each verdict on its own offers and each of their deliveries and withdrawals, and nothing else. All of it is passed on once, with the next `tick` or `stop`. Offers and withdrawals made after `stop` get no reply.
 - The summary is given each message's exact number of misses and its longest wait, even if the run stopped early.
 - A run that's completed and printed has covered all of `--for`. Its exit code is 1 if the bus missed a deadline, and 0 if it didn't. No other run's is 0 or 1.
 
@@ -135,6 +155,6 @@ The proofs don't rule out a panic or a hang, and they stop at the following, whi
 - **Parsing** the options, the bus file and each line from a controller. That includes refusing two messages with one priority, a subscriber that's listed twice or a bad schedule.
 - **The order of the stand-ins' offers within a microsecond,** and so which of their messages gets a free mailbox.
 - **The report's text,** including that every miss is explained, that a stand-in's never says `no retry`, the "crowded out by" totals and the wire's load.
-- **A miss's details:** its numbers of frames, overwrites and refusals, and what held the mailboxes.
+- **A miss's details:** its numbers of frames, overwrites, refusals and withdrawals, and what held the mailboxes.
 
-Two tests run the whole program on random bus files, with and without stand-ins, and with controllers that race and sometimes fail. They compare every line that they read, every word of the report and the exit code with a slow model's. Tests with real processes check that random pauses, the number of cores and a filter on a controller's output don't change a byte of the report. They also compare interrupted runs with undisturbed ones, even in the middle of the longest tick, and try children that misbehave.
+Three tests run the whole program on random bus files, with and without stand-ins and withdrawals, and with controllers that race and sometimes fail. They compare every line that they read, every word of the report and the exit code with a slow model's. Tests with real processes check that random pauses, the number of cores and a filter on a controller's output don't change a byte of the report. They also compare interrupted runs with undisturbed ones, even in the middle of the longest tick, and try children that misbehave and a driver that withdraws nearly 100,000 blocks in a tick.
