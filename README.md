@@ -124,35 +124,37 @@ As with `offer`, a name that the controller doesn't send is a bad line, and so i
 
 ## What's proved and what's tested
 These are proved of the simulated bus:
-- Whenever the wire is free, the most urgent waiting message goes next, at once. No offer is made in a microsecond after the wire has been given out in it.
+- Whenever the wire is free, the most urgent waiting message goes next, at once, even if it was offered in that very microsecond.
 - A transmission takes the time that the timing rule gives, is never interrupted, and is delivered as it was sent.
 - A message's offers are delivered in order, with their payloads unchanged. Only the latest can be overwritten, and never if the message is queued.
 - Every offer that reaches the bus is counted once, as delivered, overwritten, refused or waiting. A withdrawn one counts as refused.
 - A withdrawal takes back the message's newest offer, unless that's on the wire, and frees its mailbox at once. The offer that it reports is never delivered, and the others keep their order and payloads.
 - No controller holds more offers than it has mailboxes, and none is refused while it has a free one.
-- A wait begins at its offer's time, and only a delivery ends it, except that a withdrawal joins a message's two waits for a retry into one, on the older clock. An offer that follows an overwritten, refused or withdrawn one takes over its wait, with the clock still running.
-- Every wait is measured, at its delivery or at the end of the run. A delivered one is a miss exactly if it's over its message's deadline, and an open one exactly if it has reached it.
+- A wait runs from an offer to a delivery. If the offer is overwritten, refused or withdrawn, that message's next offer takes over the wait, with the clock still running. A message's refusals and withdrawals that await a retry are one wait, on the oldest clock.
+- Every wait is measured, at its delivery or at the end of the run. A delivered one is a miss exactly if it's over its message's deadline, and an undelivered one exactly if it has reached it.
 - The parts of a miss add up to exactly its delay. It blames each message for exactly the time that it was on the wire while the late offer had a mailbox or its sender had none free. The wire is never idle in that time.
+
+Misses are counted by wait, and not by block. So **exit code 0 doesn't prove that every block of a `queued` message arrived, or arrived in time.** Once any later block takes over the wait, a refused or withdrawn one can come late, or never, with no miss. And withdrawing three blocks that are already late leaves one miss. Check the `refused` column too.
 
 These are proved of the stand-ins:
 - Each message is offered exactly once at each time in the run that it's due. Otherwise it's offered only as a retry, with a mailbox free, and never twice in a microsecond.
 - Each offer is of a message that has a schedule, and carries that schedule's payload. None is made at or after the run's end.
 - Time never passes while a stand-in has both a free mailbox and a refusal to retry.
 
-Those rely on no running controller offering or withdrawing a stand-in's message, which is checked each time.
+Those proofs assume that a running controller never offers or withdraws a stand-in's message. That's checked on every offer and withdrawal.
 
 These are proved of the run around it:
 - The controllers are asked at each tick, and not between ticks.
 - A controller's answer is exactly the offers and withdrawals on the lines that were read from it, in order.
 - In a completed tick, the bus gets each offer and withdrawal of each answer once, in order, before the wire moves, and gets nothing else but the stand-ins' offers. The same goes for the answers to `stop`. A tick that fails leaves the bus as it was.
-- A running controller's news has a `received` line for each delivery that it subscribes to, a line for each verdict on its own offers and each of their deliveries and withdrawals, and nothing else. All of it is passed on once, with the next `tick` or `stop`. Offers and withdrawals made after `stop` get no reply.
-- The summary is given each message's exact number of misses and its longest wait, even if the run stopped early.
-- A run that's completed and printed has covered all of `--for`. Its exit code is 1 if the bus missed a deadline, and 0 if it didn't. No other run's is 0 or 1.
+- Each tick prepares the right lines for a running controller: one for each delivery that it subscribes to, one for each thing that happened to its own offers, and no others. The next `tick` or `stop` sends all the lines that are waiting, once. That none is added or lost in between is only tested. Offers and withdrawals made after `stop` get no reply.
+- The report's table is made from each message's exact number of misses and its longest wait, even if the run stopped early.
+- A run that's completed and printed has covered all of `--for`. Its exit code is 1 if the bus missed a deadline, and 0 if it didn't. A run that stops early, or whose report is lost, exits with neither.
 
 The proofs don't rule out a panic or a hang, and they stop at the following, which are only tested:
 - **Asking the controllers side by side.** A proof can't see that this asks each of them once, notices if one fails, leaves their news alone and keeps them in the bus file's order. So the rule that the computer's scheduling changes nothing rests on tests at that step.
-- **The pipes and the processes:** reading and writing bytes, that every line which a controller writes is read, the limits, signals, and that no child outlives the run.
-- **Parsing** the options, the bus file and each line from a controller. That includes refusing two messages with one priority, a subscriber that's listed twice or a bad schedule.
+- **The pipes and the processes:** reading and writing bytes, that every line which a controller writes is read, the limits, signals, and that no child outlives the run. Nothing proves that a healthy controller is never reported as failed.
+- **Parsing** the options, the bus file and each line from a controller. That includes refusing two messages with one priority, a subscriber that's listed twice or a bad schedule, exiting with 2 for a bad option or file, and that `--only` takes effect.
 - **The order of the stand-ins' offers within a microsecond,** and so which of their messages gets a free mailbox.
 - **The report's text,** including that every miss is explained, that a stand-in's never says `no retry`, the "crowded out by" totals and the wire's load.
 - **A miss's details:** its numbers of frames, overwrites, refusals and withdrawals, and what held the mailboxes.
