@@ -1061,7 +1061,7 @@ test "with nothing to take back, a withdrawal does nothing" {
   })
 }
 
-test "a queued message's withdrawals and refusals are one wait" {
+test "a queued message's withdrawn and refused offers each keep a wait" {
   engine = Engine {
     mailboxes: 2,
     messages: [wheel, Entry { ..upload, deadline_us: 3000 }],
@@ -1088,21 +1088,208 @@ test "a queued message's withdrawals and refusals are one wait" {
         1.500 ms  sending log itself (1 frame)
         1.000 ms  outranked by wheel (1 frame)
         1.000 ms  no retry after a refusal, though a mailbox was free
+        withdrawn 1 time
+    MISSED log: offered at 1.000 ms, still undelivered after 3.000 ms, deadline 3.000 ms
+        3.000 ms  no retry after a refusal, though a mailbox was free
+        withdrawn 1 time
+    MISSED log: offered at 1.000 ms, still undelivered after 3.000 ms, deadline 3.000 ms
+        3.000 ms  no retry after a refusal, though a mailbox was free
         refused 1 time, first when engine's mailboxes held 2 log
-        withdrawn 2 times
 
     message  priority  offered  delivered  overwritten  refused  waiting  deadline  worst delay  missed
     wheel          10        1          1            0        0        0  5.000 ms     1.500 ms       0
-    log            90        4          1            0        3        0  3.000 ms     3.500 ms       1
+    log            90        4          1            0        3        0  3.000 ms     3.500 ms       3
 
     log was crowded out by wheel (1.000 ms)
 
     Stand-ins: brakes
-    1 deadline missed in 4.000 ms. The wire was busy 75.0% of the time.
+    3 deadlines missed in 4.000 ms. The wire was busy 75.0% of the time.
 
     """
   with_tool(() => {
     expect engine.run(4) == CommandResult { exit_code: 1, stdout }
+  })
+}
+
+test "two blocks that are withdrawn and offered again both keep their clocks" {
+  engine = Engine {
+    mailboxes: 3,
+    frame_us: 400,
+    messages: [Entry { ..upload, deadline_us: 1500 }],
+    answers: [
+      "offer log 01\noffer log 02\nwithdraw log\nwithdraw log\n",
+      "offer log 01\noffer log 02\n",
+    ],
+  }
+
+  stdout = """
+        0.000 ms  accepted   log 01
+        0.000 ms  accepted   log 02
+        0.000 ms  withdrawn  log 02
+        0.000 ms  withdrawn  log 01
+        1.000 ms  accepted   log 01
+        1.000 ms  accepted   log 02
+        1.000 ms  started    log 01
+        1.400 ms  delivered  log 01
+        1.400 ms  started    log 02
+        1.800 ms  delivered  log 02
+    MISSED log: offered at 0.000 ms, delivered after 1.800 ms, deadline 1.500 ms
+        1.000 ms  no retry after a refusal, though a mailbox was free
+        0.800 ms  sending log itself (2 frames)
+        withdrawn 1 time
+
+    message  priority  offered  delivered  overwritten  refused  waiting  deadline  worst delay  missed
+    log            90        4          2            0        2        0  1.500 ms     1.800 ms       1
+
+    1 deadline missed in 5.000 ms. The wire was busy 16.0% of the time.
+
+    """
+  with_tool(() => {
+    expect engine.run(5) == CommandResult { exit_code: 1, stdout }
+  })
+}
+
+test "a withdrawn block that's never offered again is a miss, though another one was" {
+  engine = Engine {
+    mailboxes: 3,
+    frame_us: 400,
+    messages: [Entry { ..upload, deadline_us: 1500 }],
+    answers: ["offer log 01\noffer log 02\nwithdraw log\nwithdraw log\n", "offer log 01\n"],
+  }
+
+  stdout = """
+    MISSED log: offered at 0.000 ms, still undelivered after 5.000 ms, deadline 1.500 ms
+        5.000 ms  no retry after a refusal, though a mailbox was free
+        withdrawn 1 time
+
+    message  priority  offered  delivered  overwritten  refused  waiting  deadline  worst delay  missed
+    log            90        3          1            0        2        0  1.500 ms    >5.000 ms       1
+
+    1 deadline missed in 5.000 ms. The wire was busy 8.0% of the time.
+
+    """
+  with_tool(() => {
+    expect engine.run(5, "") == CommandResult { exit_code: 1, stdout }
+  })
+}
+
+test "three late blocks that are withdrawn at `stop` are still three misses" {
+  engine = Engine {
+    mailboxes: 3,
+    frame_us: 400,
+    messages: [
+      Entry { ..wheel, max_bytes: 0, deadline_us: 1000, every_us: 400 },
+      Entry { ..upload, deadline_us: 1500 },
+    ],
+    answers: [
+      "offer log 01\noffer log 02\noffer log 03\n",
+      "",
+      "",
+      "",
+      "",
+      "withdraw log\n".repeat(3),
+    ],
+  }
+
+  stdout = """
+    MISSED log: offered at 0.000 ms, still undelivered after 5.000 ms, deadline 1.500 ms
+        5.000 ms  outranked by wheel (13 frames)
+        withdrawn 1 time
+    MISSED log: offered at 0.000 ms, still undelivered after 5.000 ms, deadline 1.500 ms
+        5.000 ms  outranked by wheel (13 frames)
+        withdrawn 1 time
+    MISSED log: offered at 0.000 ms, still undelivered after 5.000 ms, deadline 1.500 ms
+        5.000 ms  outranked by wheel (13 frames)
+        withdrawn 1 time
+
+    message  priority  offered  delivered  overwritten  refused  waiting  deadline  worst delay  missed
+    wheel          10       13         12            0        0        1  1.000 ms     0.400 ms       0
+    log            90        3          0            0        3        0  1.500 ms    >5.000 ms       3
+
+    log was crowded out by wheel (15.000 ms)
+
+    Stand-ins: brakes
+    3 deadlines missed in 5.000 ms. The wire was busy 100.0% of the time.
+
+    """
+  with_tool(() => {
+    expect engine.run(5, "") == CommandResult { exit_code: 1, stdout }
+  })
+}
+
+test "a refused offer joins the first wait that has no mailbox" {
+  engine = Engine {
+    mailboxes: 2,
+    messages: [urgent, Entry { ..upload, deadline_us: 4000 }],
+    answers: [
+      "offer log 01\noffer log 02\noffer log 03\n",
+      "withdraw log\noffer torque c8\noffer log 02\n",
+      "offer log 02\n",
+      "",
+      "offer log 03\n",
+    ],
+  }
+
+  stdout = """
+        0.000 ms  accepted   log 01
+        0.000 ms  accepted   log 02
+        0.000 ms  refused    log 03
+        0.000 ms  started    log 01
+        1.000 ms  withdrawn  log 02
+        1.000 ms  accepted   torque c8
+        1.000 ms  refused    log 02
+        1.500 ms  delivered  log 01
+        1.500 ms  started    torque c8
+        2.000 ms  accepted   log 02
+        3.000 ms  delivered  torque c8
+        3.000 ms  started    log 02
+        4.000 ms  accepted   log 03
+        4.500 ms  delivered  log 02
+    MISSED log: offered at 0.000 ms, delivered after 4.500 ms, deadline 4.000 ms
+        3.000 ms  sending log itself (2 frames)
+        1.000 ms  outranked by torque (1 frame)
+        0.500 ms  no retry after a refusal, though a mailbox was free
+        refused 1 time, first when engine's mailboxes held 1 torque, 1 log
+        withdrawn 1 time
+        4.500 ms  started    log 03
+        6.000 ms  delivered  log 03
+    MISSED log: offered at 0.000 ms, delivered after 6.000 ms, deadline 4.000 ms
+        3.500 ms  sending log itself (3 frames)
+        1.500 ms  no retry after a refusal, though a mailbox was free
+        1.000 ms  outranked by torque (1 frame)
+        refused 1 time, first when engine's mailboxes held 2 log
+
+    message  priority  offered  delivered  overwritten  refused  waiting  deadline  worst delay  missed
+    torque         30        1          1            0        0        0  2.000 ms     2.000 ms       0
+    log            90        6          3            0        3        0  4.000 ms     6.000 ms       2
+
+    log was crowded out by torque (2.000 ms)
+
+    2 deadlines missed in 7.000 ms. The wire was busy 85.7% of the time.
+
+    """
+  with_tool(() => {
+    expect engine.run(7) == CommandResult { exit_code: 1, stdout }
+  })
+}
+
+test "a new block takes over a withdrawn one's wait, since payloads play no part" {
+  engine = Engine {
+    mailboxes: 3,
+    frame_us: 400,
+    messages: [Entry { ..upload, deadline_us: 1500 }],
+    answers: ["offer log 01\nwithdraw log\n", "offer log 02\n", "", "", "offer log 01\n"],
+  }
+
+  stdout = """
+    message  priority  offered  delivered  overwritten  refused  waiting  deadline  worst delay  missed
+    log            90        3          2            0        1        0  1.500 ms     1.400 ms       0
+
+    0 deadlines missed in 5.000 ms. The wire was busy 16.0% of the time.
+
+    """
+  with_tool(() => {
+    expect engine.run(5, "") == CommandResult { exit_code: 0, stdout }
   })
 }
 
