@@ -250,6 +250,9 @@ pub fn Bus.offer(edit self, offer: Offer) -> Event uses nothing {
     }
   }
 
+  // It neither hides a miss nor makes one.
+  claim every id: Size { @misses(id) == (old self).misses(id) }
+
   // An offer leaves its message nothing to retry, and frees no mailbox for another.
   claim every id: Size {
     if @has_retry(id) { id != offer.message and (old self).has_retry(id) }
@@ -313,17 +316,11 @@ pub fn Bus.withdraw(edit self, message: MessageId) -> Event uses nothing {
     }
   }
 
-  // Its wait goes on. If a later one already needed a retry, they're now one, on the older clock.
-  claim every id, outbox in @outboxes {
-    before = (old @outboxes)[id]
-    if id == message and result.kind is :withdrawn and before.refused_wait is some(later) {
-      before.wait_starts() == outbox.wait_starts() + [later.since]
-        and outbox.refused_wait is some(merged)
-        and merged.since <= later.since
-    } else {
-      before.wait_starts() == outbox.wait_starts()
-    }
-  }
+  // It neither hides a miss nor makes one.
+  claim every id: Size { @misses(id) == (old self).misses(id) }
+
+  // Every wait goes on, with its own clock and in its own place.
+  claim every id, outbox in @outboxes { outbox.wait_starts() == (old @outboxes)[id].wait_starts() }
 
   // Its mailbox is free at once, and no other controller gains one.
   claim if result.kind is :withdrawn { @has_retry(message) }

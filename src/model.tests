@@ -13,9 +13,9 @@ pub data Entry {
   at: Int,
   payload: List<u8>,
   fate: Fate,
-  holders: List<Holder>,   // What its sender's mailboxes held when it was offered.
-  lost_at: Int? = none,    // When it was overwritten or withdrawn.
-  served_at: Int? = none,  // When it was delivered, or else the offer that took its place.
+  holders: List<Holder>,  // What its sender's mailboxes held when it was offered.
+  wait: Size,             // The position of the entry that began its wait.
+  lost_at: Int? = none,   // When it was overwritten or withdrawn.
 }
 
 // One microsecond: the entry that was on the wire, and which controllers had no mailbox free.
@@ -57,19 +57,23 @@ fn Model.holders(self, sender: Int) -> List<Holder> {
 pub fn Model.offer(edit self, message: Size, payload: List<u8>) {
   messages = @network.messages
   var verb: Text = "accepted"
+  homeless =
+    @waits(message).filter(wait => not wait.any(entry => entry.fate is :waiting | :sending))
+  var joined = if homeless.is_empty() { @entries.size } else { homeless[0][0].wait }
   if not messages[message].is_queued {
     for edit entry in @entries {
       if entry.message == message and entry.fate is :waiting {
         entry.fate = :overwritten
         entry.lost_at = @history.size
         verb = "overwrote"
+        joined = entry.wait
       }
     }
   }
 
   fate: Fate = if @is_full(messages[message].sender) { :refused } else { :waiting }
   holders = @holders(messages[message].sender)
-  @entries.push(Entry { message, at: @history.size, payload, fate, holders })
+  @entries.push(Entry { message, at: @history.size, payload, fate, holders, wait: joined })
   if fate is :refused { verb = "refused" }
   @note(verb, @entries[@entries.size - 1])
 }
@@ -127,11 +131,7 @@ pub fn Model.pass_microsecond(edit self) {
   at = @history.size
   @entries[sending].fate = :delivered
   @note("delivered", @entries[sending])
-  wait = @waits(message)[0]
-  for edit entry in @entries[..sending + 1] {
-    if entry.message == message and entry.served_at is none { entry.served_at = at }
-  }
-
+  wait = @entries.filter(entry => entry.wait == @entries[sending].wait)
   since = wait[0].at
   miss = if at - since > @network.messages[message].deadline { @miss(wait) } else { none }
   @deliveries.push(Delivery { message, payload: @entries[sending].payload, since, at, miss })
@@ -145,13 +145,13 @@ fn Model.arbitrate(edit self) {
   @remaining = @network.timing.frame_us + @network.timing.byte_us * best.payload.size
 }
 
-// The offers in each of a message's waits that haven't ended. A lost offer joins the next one.
+// The offers in each of a message's waits that haven't ended, in the order that those began.
 fn Model.waits(self, message: Int) -> List<List<Entry>> {
-  var waits = List<List<Entry>>(), joins = false
-  for entry in @entries {
-    if entry.message != message or entry.served_at is not none { continue }
-    if joins { waits[waits.size - 1].push(entry) } else { waits.push([entry]) }
-    joins = entry.fate is :overwritten | :refused | :withdrawn
+  var waits = List<List<Entry>>()
+  for position, first in @entries {
+    if first.message != message or first.wait != position { continue }
+    wait = @entries.filter(entry => entry.wait == position)
+    if not wait.any(entry => entry.fate is :delivered) { waits.push(wait) }
   }
 
   waits

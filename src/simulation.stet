@@ -215,6 +215,7 @@ fn take_answer(edit bus: Bus, requests: [Request], network: Network, edit events
   claim (old events).is_prefix_of(events) and bus.meter.now == old bus.meter.now
   claim bus.history == old bus.history + events[old events.size..]
   claim are_outcomes(events[old events.size..], requests, bus.meter.now)
+  claim every id: Size { bus.misses(id) == (old bus).misses(id) }
   claim answers_in(events, network) == answers_in(old events, network) + events[old events.size..]
   claim every stand_ins: StandIns, turn: Size {
     if stand_ins.network == network and stand_ins.is_at_turn(turn, old bus) {
@@ -283,6 +284,9 @@ pub fn Simulation.finish(edit self) -> List<Event> {
   claim if succeeds { @bus.history == old @bus.history + result }
   claim @bus.meter.now == old @bus.meter.now
 
+  // Nothing that's written after `stop` changes the number of misses.
+  claim every id: Size { @bus.misses(id) == (old @bus).misses(id) }
+
   // As in a tick, the bus gets every request and no others.
   claim ask_all.calls.size == 1
   claim before ask_all(nodes, _) { identical(nodes, old @nodes) }
@@ -300,6 +304,7 @@ pub fn Simulation.finish(edit self) -> List<Event> {
 fn Simulation.take_last_offers(edit self) -> List<Event> {
   claim @bus.history == old @bus.history + result and @bus.meter.now == old @bus.meter.now
   claim are_answers(result, @nodes, @bus.meter.now)
+  claim every id: Size { @bus.misses(id) == (old @bus).misses(id) }
 
   var events = List<Event>()
   for node in @nodes { take_answer(edit @bus, node.requests, @network, edit events) }
