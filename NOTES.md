@@ -1,7 +1,7 @@
 # Notes
 
 ## Open questions
-- Should each of several withdrawn offers of a `queued` message keep a clock of its own? The ticket says that they're one wait, and also that offering a withdrawn message again never restarts its clock. If two blocks are withdrawn and both are offered again, the first takes over the oldest clock and the second starts a new one, as after two refusals. So the second can be on time, though it's late by its first offer.
+None.
 
 ## Rules that must always hold
 1. Whenever the wire is free, the highest-priority waiting message goes next, at once, including one that was offered at that very microsecond.
@@ -15,7 +15,8 @@
 9. A stand-in offers each message exactly once for each time that it's due in the run, and otherwise only as a retry.
 10. Time never passes while a stand-in has both a free mailbox and a refusal to retry, so its misses never say `no retry`.
 11. An offer that's reported as withdrawn is never delivered, and the others keep their order and payloads.
-12. Withdrawing a message and offering it again never restarts its clock. Its withdrawals and refusals that await a retry are one wait, on the oldest clock.
+12. A withdrawal never restarts a clock or merges waits. The withdrawn offer keeps its own clock, blame and counts.
+13. Nothing that's written after `stop` changes the number of misses.
 
 ## Other rules
 - Ticks come at 0, `tick_us` and so on, up to but not including the end of the run. The wire runs between them, to the microsecond.
@@ -25,6 +26,7 @@
 - A delivery exactly at its deadline is on time. A message that's undelivered when the run ends is a miss once its deadline has been reached.
 - A message that's on the wire when the run ends counts as still waiting.
 - A wait counts as one miss, however many offers were overwritten, refused or withdrawn during it. A refusal or a withdrawal that's retried in time isn't a miss, and one that's never retried is.
+- A message's waits stay in the order in which they began, also among the misses at the run's end.
 - A miss's parts are listed longest first. In a tie, the most urgent message comes first, and the "no retry" line last.
 - A frame counts once in a miss, even if withdrawals split its blamed time into several parts.
 - The "crowded out by" line names the three largest rivals. It adds up the blamed time of all of a message's misses, so traffic that delayed two of its offers counts twice. It's left out if no other message was blamed.

@@ -54,7 +54,7 @@ Only `command`, `subscribers`, `queued` and a stand-in's schedule are optional. 
 - **The wire.** A transmission takes `frame_us` microseconds, and `byte_us` more for each byte. Whenever the wire is free, the waiting message with the lowest `priority` number goes next. No two messages may share a priority.
 - **Mailboxes.** An offer holds one of its sender's mailboxes until it's delivered or [withdrawn](#taking-an-offer-back). A new offer overwrites one of the same message that hasn't reached the wire, unless the message is `queued`, whose offers go in order. Otherwise it needs a free mailbox, or it's refused.
 - **Delays.** A delay runs from the offer to the end of its transmission, and is a miss if it's over the deadline. If an offer is overwritten, refused or withdrawn, its clock keeps running until the offer that takes its place is delivered. `>` marks a delay that hadn't ended when the run did.
-- **Blame.** The wire's traffic is blamed for the time in which a late offer had a mailbox, or its sender had none free. From a refusal or a withdrawal until that message's next accepted offer, any time with a mailbox free is listed as `no retry after a refusal, though a mailbox was free`. A frame counts once if any part of it is blamed.
+- **Blame.** The wire's traffic is blamed for the time in which a late offer had a mailbox, or its sender had none free. While it has no mailbox, after a refusal or a withdrawal, any time with one free is listed as `no retry after a refusal, though a mailbox was free`. A frame counts once if any part of it is blamed.
 
 A run of refusals shares one clock, even for a `queued` message, since the bus can't tell a retry from a new block. So if two blocks are refused and only one is retried in time, the other is counted as refused, but isn't a miss.
 
@@ -102,7 +102,7 @@ At each tick, it reads what has happened since the last one, and then `tick`:
 
 It answers with any number of `offer NAME HEX` and `withdraw NAME` lines, and then `done TIME`, with the tick's time. **It has to flush its output after `done`.** [demo/dash.sh](demo/dash.sh) is a whole controller in a few lines. A run repeats exactly, as long as each controller's answers depend only on what it reads.
 
-When a controller exits, any helpers that it started have a second to finish its output, and are then killed. That only warns, since offers after `stop` can't miss a deadline. Any that a helper still held are left out of the counts.
+When a controller exits, any helpers that it started have a second to finish its output, and are then killed. That only warns, since nothing after `stop` changes the number of misses. Any that a helper still held are left out of the counts.
 
 ### Taking an offer back
 `withdraw NAME` takes that message's newest offer out of its mailbox, which is free for the very next line. So a driver whose mailboxes are full of log blocks can answer:
@@ -115,8 +115,9 @@ With its next tick it reads `withdrawn 65000 log_block HEX`, and can offer that 
 
 From then on, the offer is treated like a refused one:
 - The table counts it under `refused`, and blame is as after a refusal, with the same `no retry` words.
-- Its clock keeps running until the offer that takes its place is delivered. **An offer that's never made again ends as a miss once its deadline is reached.**
-- A message's withdrawals and refusals that await a retry are one wait, on the oldest clock, even if it's `queued`. So if two blocks are withdrawn and both are offered again, the first takes over that clock, and the second starts a new one.
+- It keeps a wait of its own, with its clock, blame and counts, until the offer that takes its place is delivered. **If none does, it ends as a miss once its deadline is reached.**
+- An offer that doesn't overwrite, whether it's accepted or refused, joins its message's oldest wait that has no mailbox, or starts one if there's none. So if two blocks are withdrawn and both are offered again, each is back on its own clock.
+- **Payloads play no part, so a new block can take over a withdrawn one's wait.** If you withdraw 01, offer 02 and only then offer 01 again, 02 is measured from 01's first offer, and 01 from its second. So 01 can be late, or never come, with no miss.
 
 A miss with withdrawals ends with a line such as `withdrawn 2 times`. Its `refused` line tells only of real refusals.
 
@@ -130,11 +131,12 @@ These are proved of the simulated bus:
 - Every offer that reaches the bus is counted once, as delivered, overwritten, refused or waiting. A withdrawn one counts as refused.
 - A withdrawal takes back the message's newest offer, unless that's on the wire, and frees its mailbox at once. The offer that it reports is never delivered, and the others keep their order and payloads.
 - No controller holds more offers than it has mailboxes, and none is refused while it has a free one.
-- A wait runs from an offer to a delivery. If the offer is overwritten, refused or withdrawn, that message's next offer takes over the wait, with the clock still running. A message's refusals and withdrawals that await a retry are one wait, on the oldest clock.
+- A wait runs from an offer to a delivery. If the offer is overwritten, refused or withdrawn, a later offer of that message takes over the wait, with the clock still running. An offer begins a new wait only if there's none to take over. A withdrawal never ends, merges, restarts or reorders waits.
+- No offer or withdrawal changes the number of deadlines missed so far, so nothing that's written after `stop` does.
 - Every wait is measured, at its delivery or at the end of the run. A delivered one is a miss exactly if it's over its message's deadline, and an undelivered one exactly if it has reached it.
 - The parts of a miss add up to exactly its delay. It blames each message for exactly the time that it was on the wire while the late offer had a mailbox or its sender had none free. The wire is never idle in that time.
 
-Misses are counted by wait, and not by block. So **exit code 0 doesn't prove that every block of a `queued` message arrived, or arrived in time.** Once any later block takes over the wait, a refused or withdrawn one can come late, or never, with no miss. And withdrawing three blocks that are already late leaves one miss. Check the `refused` column too.
+Misses are counted by wait, and not by block. So **exit code 0 doesn't prove that every block of a `queued` message arrived, or arrived in time.** Once a later block takes over its wait, a refused or withdrawn one can come late, or never, with no miss. Check the `refused` column too.
 
 These are proved of the stand-ins:
 - Each message is offered exactly once at each time in the run that it's due. Otherwise it's offered only as a retry, with a mailbox free, and never twice in a microsecond.

@@ -32,7 +32,7 @@ pub type Bus {
   pub readonly outboxes: List<Outbox>,  // and an outbox for each message.
   pub readonly meter: Meter,            // This is shown all of the wire's traffic.
   wire: Transmission? = none,
-  has_withdrawal: Bool = false,  // Whether there has been one since the last delivery.
+  withdrawals: Int = 0,  // How many there have been since the last delivery.
   pub readonly history: ProofOnly<List<Event>> = proof_only([]),  // Every event so far.
 }
   // No controller holds more offers than it has mailboxes.
@@ -44,6 +44,11 @@ pub type Bus {
   // No wait begins in the future, so taking one over can't make an offer look more prompt.
   claim every outbox in @outboxes {
     every since in outbox.wait_starts() { since <= @meter.now }
+  }
+  // Only withdrawals leave a message more than one wait with no mailbox.
+  claim every id, outbox in @outboxes {
+    outbox.unplaced.size <= 1
+      or any event in @history { event.message == id and event.kind is :withdrawn }
   }
   // A message's waits are in the order that they began.
   claim every outbox in @outboxes { is_oldest_first(outbox.wait_starts()) }
@@ -151,16 +156,16 @@ spec fn Bus.blame(self, id: Int, position: Int, rival: Int) -> Int {
 spec fn Bus.is_held_up(self, outbox: Outbox, position: Int) -> Bool {
   in_mailboxes = outbox.queue.size + (if outbox.on_wire is none { 0 } else { 1 })
   sender = outbox.message.sender
-  is_refused = position == in_mailboxes and outbox.refused_wait is not none
+  is_unplaced = in_mailboxes <= position < in_mailboxes + outbox.unplaced.size
   position < in_mailboxes
-    or (is_refused and @senders.get(sender)?.mailboxes == held_by(@outboxes, sender))
+    or (is_unplaced and @senders.get(sender)?.mailboxes == held_by(@outboxes, sender))
 }
 
 // Whether this message has a refusal or a withdrawal to retry, and its sender has a mailbox free.
 pub spec fn Bus.has_retry(self, id: Int) -> Bool {
   outbox = @outboxes.get(id) else return false
   sender = @senders.get(outbox.message.sender) else return false
-  outbox.refused_wait is not none and sender.held < sender.mailboxes
+  outbox.unplaced.size > 0 and sender.held < sender.mailboxes
 }
 
 // Whether the wire has yet to be given out in this microsecond.
@@ -238,11 +243,11 @@ pub fn Bus.offer(edit self, offer: Offer) -> Event uses nothing {
     }
   }
 
-  // An offer begins a wait now, unless it takes over that of one which was overwritten or refused.
-  // No wait is ended or restarted.
+  // An offer begins a wait now, unless it takes over that of one which was overwritten, refused or
+  // withdrawn. No wait is ended or restarted.
   claim every id, outbox in @outboxes {
     before = (old @outboxes)[id]
-    takes_over = result.kind is :offered(:overwrote) or before.refused_wait is not none
+    takes_over = result.kind is :offered(:overwrote) or before.unplaced.size > 0
     if id == offer.message and not takes_over {
       outbox.wait_starts() == before.wait_starts() + [@meter.now]
     } else {
@@ -253,9 +258,12 @@ pub fn Bus.offer(edit self, offer: Offer) -> Event uses nothing {
   // It neither hides a miss nor makes one.
   claim every id: Size { @misses(id) == (old self).misses(id) }
 
-  // An offer leaves its message nothing to retry, and frees no mailbox for another.
+  // An offer frees no mailbox. It leaves its message nothing to retry, unless withdrawals had left
+  // that several waits with no mailbox.
   claim every id: Size {
-    if @has_retry(id) { id != offer.message and (old self).has_retry(id) }
+    if @has_retry(id) {
+      (old self).has_retry(id) and (id != offer.message or (old @outboxes)[id].unplaced.size > 1)
+    }
   }
 
   // A new wait begins with no blame, and one that's taken over keeps what it had.
@@ -342,7 +350,7 @@ pub fn Bus.withdraw(edit self, message: MessageId) -> Event uses nothing {
   var event = Event { at: @meter.now, message, kind: :nothing_to_withdraw, payload: [] }
   if @outboxes[message].withdraw(@meter, @senders[sender].meter) is some(payload) {
     @senders[sender].held -= 1
-    @has_withdrawal = true
+    @withdrawals += 1
     event.kind = :withdrawn
     event.payload = payload
   }
@@ -371,7 +379,7 @@ pub fn Bus.can_retry(self, message: MessageId) -> Bool {
   claim result == @has_retry(message)
 
   outbox = @outboxes[message]
-  outbox.refused_wait is not none and not @senders[outbox.message.sender].is_full()
+  not outbox.unplaced.is_empty() and not @senders[outbox.message.sender].is_full()
 }
 
 fn Bus.room(self, controller: ControllerId) -> Room {
@@ -593,8 +601,8 @@ fn Bus.finish(edit self, current: Transmission) -> Event {
   require @wire == current
 
   advance_meters(edit @meter, edit @senders, current.ends, current)
-  if @has_withdrawal { close_frame(edit @outboxes, @senders, current) }
-  @has_withdrawal = false
+  if @withdrawals > 0 { close_frame(edit @outboxes, @senders, current, @withdrawals) }
+  @withdrawals = 0
   @wire = none
   @senders[@outboxes[current.message].message.sender].held -= 1
   (payload, delay) = @outboxes[current.message].finish_sending(@meter)
@@ -603,12 +611,12 @@ fn Bus.finish(edit self, current: Transmission) -> Event {
   event
 }
 
-fn close_frame(edit outboxes: [Outbox], senders: [Sender], frame: Transmission) {
+fn close_frame(edit outboxes: [Outbox], senders: [Sender], frame: Transmission, withdrawals: Int) {
   claim every id, outbox in outboxes {
     outbox.has_same_waits((old outboxes)[id], senders.get(outbox.message.sender)?.meter)
   }
 
   for edit outbox in outboxes {
-    outbox.close_frame(frame, senders[outbox.message.sender].meter)
+    outbox.close_frame(frame, withdrawals, senders[outbox.message.sender].meter)
   }
 }

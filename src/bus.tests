@@ -120,7 +120,7 @@ test "a withdrawal frees its mailbox at once, and its clock keeps running" {
   expect bus.next_delay(block) == Delay { since: 0, length: 1400, is_delivered: true, miss: none }
 }
 
-test "withdrawals and refusals are one wait, on the oldest clock and with the first refusal" {
+test "withdrawals never merge waits, so each keeps its own clock and counts" {
   var bus = Bus(samples.car())
   _ = bus.verdict(brake, 8)
   for message in [speed, block, block] { _ = bus.verdict(message) }
@@ -128,17 +128,21 @@ test "withdrawals and refusals are one wait, on the oldest clock and with the fi
   for message in [speed, block] { _ = bus.withdraw(message) }
   for _ in 0..3 { _ = bus.verdict(block) }
   _ = bus.deliveries(200)
-  expect bus.open_delays(block).map(delay => delay.since) == [0, 100, 100]
+  expect bus.open_delays(block).map(delay => delay.since) == [0, 0, 100]
 
   for _ in 0..2 { _ = bus.withdraw(block) }
-  _ = bus.deliveries(10_000)
+  _ = bus.deliveries(10_100)
   delays = bus.open_delays(block)
-  expect delays.size == 1 and delays[0].since == 0
-  expect delays[0].miss?.losses == Losses {
-    refused: 2,
-    withdrawn: 3,
-    holders: [Holder { message: speed, mailboxes: 1 }, Holder { message: block, mailboxes: 1 }],
-  }
+  expect delays.map(delay => delay.since) == [0, 0, 100]
+  expect delays.filter_map(delay => delay.miss?.losses) == [
+    Losses { withdrawn: 2 },
+    Losses {
+      refused: 1,
+      withdrawn: 1,
+      holders: [Holder { message: speed, mailboxes: 1 }, Holder { message: block, mailboxes: 1 }],
+    },
+    Losses { refused: 1, holders: [Holder { message: block, mailboxes: 2 }] },
+  ]
 }
 
 test "a frame counts once, however often withdrawals interrupt its blame" {

@@ -13,13 +13,6 @@ pub data Losses {
   holders: List<Holder> = [],  // What filled the mailboxes at the first refusal.
 }
 
-pub fn Losses.add(edit self, later: Losses) {
-  if @refused == 0 { @holders = later.holders }
-  @overwritten += later.overwritten
-  @refused += later.refused
-  @withdrawn += later.withdrawn
-}
-
 // A wait begins with an offer and ends with a delivery. If the offer is lost, the next one takes
 // over its wait. Otherwise a starved message that's offered often would look prompt.
 //
@@ -43,6 +36,14 @@ pub data Delay { since: Int, length: Int, is_delivered: Bool, miss: Miss? }
 pub spec fn Wait.blame(self, meter: Meter, rival: Int) -> Int {
   earlier = if @before_start is some(part) { part.time_of(rival) } else { 0 }
   earlier + meter.time_of(rival) - @start.time_of(rival)
+}
+
+// Whether it's on the same clock as `earlier`, and has the same blame.
+pub spec fn Wait.is_same(self, earlier: Wait, meter: Meter?) -> Bool {
+  @since == earlier.since
+    and if meter is some(reading) {
+      every rival: Int { @blame(reading, rival) == earlier.blame(reading, rival) }
+    }
 }
 
 pub fn Wait.new(meter: Meter) -> Wait { Wait { since: meter.now, start: meter } }

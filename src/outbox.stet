@@ -20,7 +20,8 @@ pub type Outbox {
   pub readonly message: Message,
   pub readonly queue: Deque<Pending> = Deque(),  // The oldest is first.
   pub readonly on_wire: Pending? = none,
-  pub readonly refused_wait: Wait? = none,  // The next offer that's accepted takes this over.
+  // The waits that have no mailbox, oldest first. None began before one that has a mailbox.
+  pub readonly unplaced: Deque<Wait> = Deque(),
   pub readonly counts: Counts = Counts {},
 }
   // Every offer is counted exactly once.
@@ -31,9 +32,7 @@ pub type Outbox {
       + @queue.size
       + (if @on_wire is none { 0 } else { 1 })
   // Unless the message is queued, a stale payload is never left ahead of a later offer.
-  claim if not @message.is_queued {
-    @queue.size <= (if @refused_wait is none { 1 } else { 0 })
-  }
+  claim if not @message.is_queued { @queue.size + @unplaced.size <= 1 }
 
 pub fn Outbox.new(message: Message) -> Outbox { Outbox { message } }
 
@@ -47,14 +46,14 @@ pub fn Outbox.waiting(self) -> Int {
 
 // When the oldest wait began, among those that haven't reached the wire.
 pub spec fn Outbox.waiting_since(self) -> Int? {
-  if @queue.size > 0 { @queue[0].wait.since } else { @refused_wait?.since }
+  if @queue.size > 0 { @queue[0].wait.since } else { @unplaced.first()?.since }
 }
 
 // When each wait that hasn't ended began, oldest first.
 pub spec fn Outbox.wait_starts(self) -> [Int] {
   queued = @queue.items().map(pending => pending.wait.since)
   in_mailboxes = if @on_wire is some(sent) { [sent.wait.since] + queued } else { queued }
-  if @refused_wait is some(wait) { in_mailboxes + [wait.since] } else { in_mailboxes }
+  in_mailboxes + @unplaced.items().map(wait => wait.since)
 }
 
 // What the offers in mailboxes carry, oldest first.
@@ -75,9 +74,8 @@ pub spec fn Outbox.blame(
 
   place = position - (if @on_wire is none { 0 } else { 1 })
   if 0 <= place < @queue.size { return @queue[place].wait.blame(meter, rival) }
-  if place != @queue.size { return 0 }
 
-  wait = @refused_wait else return 0
+  wait = @unplaced.get(place - @queue.size) else return 0
   reading = sender_meter else return 0
   wait.blame(reading, rival)
 }
@@ -98,7 +96,12 @@ pub fn Outbox.offer(
 
   // Whatever becomes of an offer, a clock is running for it, and none is restarted.
   claim @waiting_since() == ((old self).waiting_since() else meter.now)
-  claim if result is not :overwrote { (@refused_wait is not none) == (result is :refused) }
+  claim @unplaced.size == match result {
+    :accepted => max(old @unplaced.size - 1, 0)
+    :overwrote => 0
+    :refused => max(old @unplaced.size, 1)
+  }
+
   claim every position: Size, rival: Size {
     @blame(position, rival, meter, sender_meter)
       == (old self).blame(position, rival, meter, sender_meter)
@@ -113,16 +116,16 @@ pub fn Outbox.offer(
   }
 
   if room is :full(holders) {
-    var wait = @refused_wait.take() else Wait(sender_meter)
+    if @unplaced.is_empty() { @unplaced.push_back(Wait(sender_meter)) }
+    edit wait = @unplaced[0]
     if wait.losses.refused == 0 { wait.losses.holders = holders }
     wait.losses.refused += 1
-    @refused_wait = wait
     @counts.refused += 1
     return :refused
   }
 
-  if edit @refused_wait is some(wait) { wait.change_meter(from: sender_meter, to: meter) }
-  @queue.push_back(Pending { payload, wait: @refused_wait.take() else Wait(meter) })
+  if edit @unplaced.first() is some(wait) { wait.change_meter(from: sender_meter, to: meter) }
+  @queue.push_back(Pending { payload, wait: @unplaced.pop_front() else Wait(meter) })
   :accepted
 }
 
@@ -134,11 +137,7 @@ pub fn Outbox.withdraw(edit self, meter: Meter, sender_meter: Meter) -> Payload?
   var newest = try @queue.pop_back()
   newest.wait.change_meter(from: meter, to: sender_meter)
   newest.wait.losses.withdrawn += 1
-
-  // A wait that already needs a retry began while this one had its mailbox, so this one covers all
-  // of its time and blame.
-  if @refused_wait is some(later) { newest.wait.losses.add(later.losses) }
-  @refused_wait = newest.wait
+  @unplaced.push_front(newest.wait)
   @counts.refused += 1
   newest.payload
 }
@@ -165,24 +164,26 @@ pub spec fn Outbox.has_same_waits(self, earlier: Outbox, sender_meter: Meter?) -
     and @counts == earlier.counts
     and identical(@queue, earlier.queue)
     and identical(@on_wire, earlier.on_wire)
-    and @refused_wait?.since == earlier.refused_wait?.since
+    and @unplaced.size == earlier.unplaced.size
     and @wait_starts() == earlier.wait_starts()
-    and if @refused_wait is some(wait)
-        and earlier.refused_wait is some(before)
-        and sender_meter is some(meter) {
-          every rival: Int { wait.blame(meter, rival) == before.blame(meter, rival) }
-        }
+    and every place, wait in @unplaced.items() {
+      wait.is_same(earlier.unplaced[place], sender_meter)
+    }
 }
 
-pub fn Outbox.close_frame(edit self, frame: Transmission, sender_meter: Meter) {
+// Only a wait that lost or was refused a mailbox since the last delivery needs this. Those come
+// first, and there's at most one for each withdrawal since then, and one for a run of refusals.
+pub fn Outbox.close_frame(edit self, frame: Transmission, withdrawals: Int, sender_meter: Meter) {
   claim @has_same_waits(old self, sender_meter)
 
-  if edit @refused_wait is some(wait) { wait.close_frame(frame, sender_meter) }
+  for place in 0..min(withdrawals + 1, @unplaced.size) {
+    @unplaced[place].close_frame(frame, sender_meter)
+  }
 }
 
 // The delays so far of the waits that haven't ended, oldest first.
 pub fn Outbox.open_delays(self, meter: Meter, sender_meter: Meter) -> List<Delay> {
-  claim result.size == @waiting() + (if @refused_wait is none { 0 } else { 1 })
+  claim result.size == @waiting() + @unplaced.size
 
   deadline = @message.deadline
   var delays = List<Delay>()
@@ -194,7 +195,7 @@ pub fn Outbox.open_delays(self, meter: Meter, sender_meter: Meter) -> List<Delay
     delays.push(pending.wait.measure(meter, deadline, is_delivered: false))
   }
 
-  if @refused_wait is some(wait) {
+  for wait in @unplaced {
     delays.push(wait.measure(sender_meter, deadline, is_delivered: false))
   }
 

@@ -50,11 +50,13 @@ pub spec fn answers_in(events: [Event], network: Network) -> [Event] {
   )
 }
 
-// Whether each stand-in's offer among these events has a schedule, and carries its payload.
+// Whether each stand-in's offer among these events has a schedule, carries its payload and is never
+// withdrawn.
 pub spec fn are_scheduled(events: [Event], network: Network) -> Bool {
   every event in events {
-    if event.kind is :offered(_) and network.is_from_stand_in(event.message) {
-      network.stand_in_schedule(event.message)?.payload == event.payload
+    if event.kind is :offered(_) | :withdrawn and network.is_from_stand_in(event.message) {
+      event.kind is :offered(_)
+        and network.stand_in_schedule(event.message)?.payload == event.payload
     }
   }
 }

@@ -48,10 +48,10 @@ def check(blocks):
     delivered = [int(line.split()[-1], 16) for line in trace.splitlines() if "delivered  log" in line]
     assert delivered == list(range(blocks))
 
-    # By 1 ms, 34 blocks have reached the wire. The rest go from 2 ms on, and the first of those is
-    # on the oldest clock.
+    # By 1 ms, 34 blocks have reached the wire. The rest go from 2 ms on, each on the clock that it
+    # has had since 0.
     withdrawn = blocks - 34
-    worst = max(2030, 30 * withdrawn)
+    worst = 2000 + 30 * withdrawn
     counts = f"{blocks + withdrawn} {blocks} 0 {withdrawn} 0"
     row = " ".join(table.splitlines()[2].split())
     assert row == f"log 2 {counts} 60000.000 ms {worst / 1000:.3f} ms 0", row
