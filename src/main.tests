@@ -908,6 +908,34 @@ test "a schedule may reach to the end of the longest run" {
   })
 }
 
+test "an hour of short ticks takes no time if no controller runs" {
+  file = `
+    {
+      "timing": {"tick_us": 5, "frame_us": 400, "byte_us": 0},
+      "controllers": [{"name": "engine", "mailboxes": 1}, {"name": "brakes", "mailboxes": 1}],
+      "messages": [
+        {"name": "wheel", "priority": 10, "sender": "brakes", "max_bytes": 0, "deadline_us": 1000,
+         "subscribers": ["engine"], "every_us": 1000000000, "first_us": 7},
+        {"name": "torque", "priority": 30, "sender": "engine", "max_bytes": 1, "deadline_us": 2000,
+         "after": "wheel", "lag_us": 203}
+      ]
+    }
+    `
+  stdout = """
+    message  priority  offered  delivered  overwritten  refused  waiting  deadline  worst delay  missed
+    wheel          10        4          4            0        0        0  1.000 ms     0.400 ms       0
+    torque         30        4          4            0        0        0  2.000 ms     0.400 ms       0
+
+    Stand-ins: engine, brakes
+    0 deadlines missed in 3600000.000 ms. The wire was busy 0.0% of the time.
+
+    """
+  with_tool(() => {
+    write_file("bus.json", file)
+    expect run_command("bus.json --for 1h") == CommandResult { exit_code: 0, stdout }
+  })
+}
+
 // An engine that writes these lines at each millisecond. Any other sender is a stand-in.
 data Engine { mailboxes: Int, frame_us: Int = 1500, messages: List<Entry>, answers: List<Text> }
 
