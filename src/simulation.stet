@@ -3,7 +3,7 @@
 import tasks
 import ./bus { Bus, Event, Request }
 import ./child { Child, Fault, Patience }
-import ./network { Controller, ControllerId, Name, Network }
+import ./network { Controller, ControllerId, Name, Network, max_time }
 import ./protocol
 import ./stand_ins { StandIns, answers_in, are_recorded, keeps_schedules }
 
@@ -107,6 +107,12 @@ pub fn Simulation.advance(edit self, end: Int) -> List<Event> {
   claim if fails { identical(@bus, old @bus) }
   claim if succeeds { @bus.history == old @bus.history + result }
   claim if succeeds { old @bus.meter.now < @bus.meter.now <= end }
+
+  // With no controller to ask, only a full batch of events stops it short of the end. So the number
+  // of calls that a run takes doesn't grow with its ticks.
+  claim if succeeds and @nodes.is_empty() and end <= max_time {
+    @bus.meter.now == end or result.size >= batch_size
+  }
 
   // There's no other way for time to pass, or for a request to reach the bus.
   claim never uses Bus.step except [StandIns.run_wire]
