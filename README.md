@@ -80,7 +80,7 @@ A message may have one schedule, and then a payload:
 
 `every_us` is from 1, and `first_us` and `lag_us` from 0, up to 10^15. With a schedule, `max_bytes` can be at most 65,535. A stand-in never offers a message with no schedule, and a controller that runs ignores its messages' schedules.
 
-- **Timing.** A stand-in offers a message at the microsecond that it's due, also between ticks. Within one microsecond, a delivery comes first, then the offers, in the bus file's order of controllers, and then the wire is given out. Stand-ins offer nothing at or after the run's end, nor in a tick that fails. A running subscriber receives their messages with its next tick, so those are held in memory until then.
+- **Timing.** A stand-in offers a message at the microsecond that it's due, also between ticks. Within one microsecond, a delivery comes first, then the offers, in the bus file's order of controllers, and then the wire is given out. Stand-ins offer nothing at or after the run's end, nor in a tick that fails. A running subscriber receives their messages with its next tick, so those are held in memory until then. If no controller runs, `tick_us` changes neither the report nor the time that the run takes.
 - **Retries.** At each microsecond, a stand-in goes through its messages, most urgent first. It offers each at most once: if it's due, or else if its latest offer was refused and a mailbox is free now. A retry counts as another offer, and one that's accepted settles all of that message's earlier refusals. It never withdraws.
 - **Everything else** treats these offers like any others, except that `--max-offers` doesn't limit them. So a `queued` message that's due faster than the wire can carry it fills every mailbox that its sender has. A backlog of millions takes gigabytes, and its report may not be finished in the 5 seconds that it has after Ctrl-C.
 
@@ -146,7 +146,7 @@ These are proved of the stand-ins:
 Those proofs assume that a running controller never offers or withdraws a stand-in's message. That's checked on every offer and withdrawal.
 
 These are proved of the run around it:
-- The controllers are asked at each tick, and not between ticks.
+- The controllers are asked at each tick, and not between ticks. If none runs, the clock doesn't stop for ticks at all.
 - A controller's answer is exactly the offers and withdrawals on the lines that were read from it, in order.
 - In a completed tick, the bus gets each offer and withdrawal of each answer once, in order, before the wire moves, and gets nothing else but the stand-ins' offers. The same goes for the answers to `stop`. A tick that fails leaves the bus as it was.
 - Each tick prepares the right lines for a running controller: one for each delivery that it subscribes to, one for each thing that happened to its own offers, and no others. The next `tick` or `stop` sends all the lines that are waiting, once. That none is added or lost in between is only tested. Offers and withdrawals made after `stop` get no reply.

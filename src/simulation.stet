@@ -31,7 +31,13 @@ pub type Simulation {
   claim @bus.follows(@network) and @nodes.size == running_ids(@network.controllers).size
   claim @stand_ins.network == @network and @stand_ins.is_at_turn(0, @bus)
   claim keeps_schedules(@bus, @network)
-  claim @bus.meter.now <= @next_tick
+  claim 0 <= @bus.meter.now <= @next_tick
+  claim if @nodes.is_empty() { @next_tick == 0 or @next_tick >= max_time }
+
+// If no controller runs, nobody is asked at a tick, so the first one can last for the whole run.
+fn Simulation.tick_length(self) -> Int {
+  if @nodes.is_empty() { max_time } else { @network.timing.tick_us }
+}
 
 spec fn running_ids(controllers: [Controller]) -> [Int] {
   range_list(0, controllers.size).filter(id => controllers[id].command is not none)
@@ -121,7 +127,7 @@ pub fn Simulation.advance(edit self, end: Int) -> List<Event> {
 
   // The controllers are asked at each tick, and at no other time.
   claim ask_all.calls.size == if old @bus.meter.now == old @next_tick { 1 } else { 0 }
-  claim if succeeds {
+  claim if succeeds and not @nodes.is_empty() {
     @next_tick == old @next_tick + ask_all.calls.size * @network.timing.tick_us
   }
 
@@ -136,11 +142,14 @@ fn Simulation.tick(edit self, end: Int) -> List<Event> {
   claim if fails { identical(@bus, old @bus) }
   claim if succeeds { @bus.history == old @bus.history + result }
   claim if succeeds {
-    @next_tick == old @bus.meter.now + @network.timing.tick_us
-      and old @bus.meter.now < @bus.meter.now <= end
+    @next_tick == old @bus.meter.now + @tick_length() and old @bus.meter.now < @bus.meter.now <= end
   }
 
-  // Without stand-ins' traffic, a tick is never paused.
+  // A tick is paused only for a full batch, and never without stand-ins' traffic.
+  claim if succeeds {
+    @bus.meter.now == min(@next_tick, end) or result.size >= batch_size
+  }
+
   claim if succeeds and @network.has_no_stand_in_traffic() {
     @bus.meter.now == min(@next_tick, end)
   }
@@ -166,7 +175,7 @@ fn Simulation.tick(edit self, end: Int) -> List<Event> {
   now = @bus.meter.now
   ask_all(edit @nodes, (edit node) => node.requests = node.child.tick(now))
 
-  @next_tick = now + @network.timing.tick_us
+  @next_tick = now + @tick_length()
   var events = take_tick_offers(edit @bus, edit @stand_ins, @nodes, @network)
   run_batch(edit @bus, edit @stand_ins, min(@next_tick, end), edit events)
   @announce(events)
@@ -179,6 +188,7 @@ fn Simulation.resume(edit self, end: Int) -> List<Event> {
 
   claim @bus.history == old @bus.history + result and @next_tick == old @next_tick
   claim old @bus.meter.now < @bus.meter.now <= end
+  claim @bus.meter.now == min(@next_tick, end) or result.size >= batch_size
   claim answers_in(result, @network).size == 0
   claim have_heard(@nodes, old @nodes, @network, result)
 
@@ -248,6 +258,7 @@ fn run_batch(edit bus: Bus, edit stand_ins: StandIns, until: Int, edit events: L
   claim stand_ins.network == old stand_ins.network and stand_ins.is_at_turn(0, bus)
   claim are_recorded(events, old events, bus, old bus, stand_ins.network)
   claim old bus.meter.now < bus.meter.now <= until
+  claim bus.meter.now == until or events.size >= batch_size
   claim if stand_ins.network.has_no_stand_in_traffic() { bus.meter.now == until }
 
   loop {

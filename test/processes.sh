@@ -142,10 +142,16 @@ if wait $!; then die "the run succeeded"; fi
 expect_text out "^m .* $(grep -c '^MISSED' out)\$"
 
 title="a run with no controller to wait for notices a signal"
-cat > rig/empty.json <<'END'
-{"timing": {"tick_us": 1, "frame_us": 1, "byte_us": 0}, "controllers": [], "messages": []}
+cat > rig/alone.json <<'END'
+{
+  "timing": {"tick_us": 1, "frame_us": 1, "byte_us": 0},
+  "controllers": [{"name": "ecu", "mailboxes": 1}],
+  "messages": [
+    {"name": "m", "priority": 1, "sender": "ecu", "max_bytes": 0, "deadline_us": 1, "every_us": 2}
+  ]
+}
 END
-if timeout 2 "$PROGRAM" rig/empty.json --for 1000h > out 2> err; then die "the run succeeded"; fi
+if timeout 2 "$PROGRAM" rig/alone.json --for 1000h > out 2> err; then die "the run succeeded"; fi
 expect_text err 'interrupted'
 expect_text out '^0 deadlines missed'
 
