@@ -77,6 +77,31 @@ test "a slow controller stops the run, and isn't skipped" {
   })
 }
 
+test "a controller that has answered, but doesn't read its input, isn't called slow" {
+  stdout = """
+    message  priority  offered  delivered  overwritten  refused  waiting  deadline  worst delay  missed
+    torque         30    20000          1        19999        0        0  2.000 ms     0.400 ms       0
+
+    0 deadlines missed in 1.000 ms. The wire was busy 40.0% of the time.
+
+    """
+  with_tool(() => {
+    timing = Timing { tick_us: 1000, frame_us: 400, byte_us: 0 }
+    engine = Controller { name: "engine", command: ["engine"], mailboxes: 1 }
+    write_file("bus.json", json.encode(BusFile {
+      timing,
+      controllers: [engine],
+      messages: [urgent],
+    }))
+
+    answers = "{"offer torque c8\n".repeat(20_000)}done 0\ndone 1000\n"
+    Exec.register("engine", Script { steps: [:stdout(answers), :sleep(20s)] })
+    stderr = "pretendbus: stopped at 1.000 ms: engine didn't read its input\n"
+    expect run_command("bus.json --for 2ms --timeout 2s")
+      == CommandResult { exit_code: 3, stdout, stderr }
+  })
+}
+
 test "the controllers think side by side" {
   with_tool(() => {
     for name in ["front", "rear"] { script(name, [""], 3s) }

@@ -108,7 +108,21 @@ echo 'done 1000'
 exec sleep 60
 END
 expect_exit 3 --for 2ms --timeout 3s
-expect_text err "stopped at 1.000 ms: ecu didn't respond in time"
+expect_text err "stopped at 1.000 ms: ecu didn't read its input"
+
+controller "a long replay that doesn't read isn't called slow" <<'END'
+exec cat recording
+END
+seq 0 1000 19999000 | sed 's/.*/offer m 01\ndone &/' > rig/recording
+expect_exit 3 --for 20s --timeout 2s
+expect_text err "ecu didn't read its input"
+
+controller "a replay that reads its input runs to the end" <<'END'
+cat recording &
+cat > /dev/null
+wait
+END
+expect_exit 0 --for 20s
 
 controller "a helper that's left behind ends with the run" <<'END'
 setsid sleep 60 &
