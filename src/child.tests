@@ -109,3 +109,29 @@ test "a bad line that no failure cut off is still named" {
   expect fault_at_tick([:stdout("oops\n")], code: 7) == :bad_line("oops", :unknown_line)
   expect fault_at_finish([:stdout("oops")]) == :bad_line("oops", :unknown_line)
 }
+
+test "when time runs out, the fault is the thing that the controller left undone" {
+  is_at_stop = each(false, true)
+  answers = each(false, true)
+  reads = each(false, true)
+  news_lines = each(0, 100, 100_000)  // The last is more than a pipe holds.
+
+  var steps: List<ScriptStep> = [:stdout("done 0\noffer speed\n"), :sleep(each(0s, 9s))]
+  if answers { steps.push(:stdout("done 1000\n")) }
+  if reads { steps.push(:read_to_end) }
+  var child = rear(steps + [ScriptStep.sleep(1h)])
+  _ = child.tick(0)
+  child.tell("news\n".repeat(news_lines))
+  var complaint: Text? = none
+  _ = (if is_at_stop { child.finish(1000) } else { child.tick(1000) }) catch fault {
+    complaint = fault.describe()
+  }
+
+  if answers and not reads and news_lines == 100_000 {
+    expect complaint == "didn't read its input"
+  } else if is_at_stop or not answers {
+    expect complaint == "didn't respond in time (see --timeout)"
+  } else {
+    expect complaint is none
+  }
+}
