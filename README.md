@@ -102,6 +102,8 @@ At each tick, it reads what has happened since the last one, and then `tick`:
 
 It answers with any number of `offer NAME HEX` and `withdraw NAME` lines, and then `done TIME`, with the tick's time. **It has to flush its output after `done`.** [demo/dash.sh](demo/dash.sh) is a whole controller in a few lines. A run repeats exactly, as long as each controller's answers depend only on what it reads.
 
+**Even a replay must read its input.** Otherwise the pipe fills, and once `--timeout` is up, the run fails because it `didn't read its input`. To replay recorded answers, use `sh -c 'cat recording & cat > /dev/null; wait'`.
+
 When a controller exits, any helpers that it started have a second to finish its output, and are then killed. That only warns, since nothing after `stop` changes the number of misses. Any that a helper still held are left out of the counts.
 
 ### Taking an offer back

@@ -17,6 +17,7 @@ pub type Fault =
   | long_line
   | too_many_offers
   | no_answer
+  | unread_input
   | hung_up
   | wrote_after_stop
   | exited(Int)
@@ -29,6 +30,7 @@ pub fn Fault.describe(self) -> Text {
     :long_line => "wrote a line that's too long to be an offer"
     :too_many_offers => "made too many offers in one tick (see --max-offers)"
     :no_answer => "didn't respond in time (see --timeout)"
+    :unread_input => "didn't read its input"
     :hung_up => "closed its output but didn't exit"
     :wrote_after_stop => "wrote more after its last `done`"
     :exited(code) => "exited with code {code}"
@@ -111,14 +113,17 @@ pub fn Child.tick(edit self, now: Int) -> List<Request> {
     to == old @input and text.bytes == (old @news).bytes + "tick {now}\n".bytes
   }
 
-  claim if succeeds { send.calls.size == 1 and @news.is_empty() }
+  claim if succeeds {
+    send.calls.size == 1 and send returned true and @news.is_empty()
+  }
 
   prompt = replace(edit @news, "") + protocol.tick_line(now)
   input = @input
   requests = with_timeout(@patience.timeout, () => {
     // Writing first could deadlock with a controller that offers as it reads, once both pipes fill.
-    (answer, _) = tasks.all(() => @read_answer(now), () => send(input, prompt))
+    (answer, is_sent) = tasks.all(() => @read_answer(now), () => send(input, prompt))
     if not answer.has_done_line { fail @ending() }
+    if not is_sent { fail Fault.unread_input }
     answer.requests
   })
 
@@ -137,19 +142,23 @@ pub fn Child.finish(edit self, now: Int) -> List<Request> {
     to == old @input and text.bytes == (old @news).bytes + "stop {now}\n".bytes
   }
 
-  claim if succeeds { send.calls.size == 1 and @news.is_empty() }
+  claim if succeeds {
+    send.calls.size == 1 and send returned true and @news.is_empty()
+  }
 
   prompt = replace(edit @news, "") + protocol.stop_line(now)
   input = @input
   requests = with_timeout(@patience.timeout + grace, () => {
-    (answer, _) = tasks.all(
+    (answer, is_sent) = tasks.all(
       () => @read_answer(now),
       () => {
-        send(input, prompt)
+        was_sent = send(input, prompt)
         Net.close(input)
+        was_sent
       },
     )
 
+    if not is_sent { fail Fault.unread_input }
     if answer.has_done_line and @next_line() { fail Fault.wrote_after_stop }
     @check_clean_exit()
     answer.requests
@@ -173,12 +182,11 @@ inline fn with_timeout<R: Any>(timeout: Duration, exchange: fn() -> R fails Faul
   })
 }
 
-// A closed pipe isn't a fault, since it's a race whether a write comes before or after the
-// controller's exit. What it wrote, and how it exited, decide that.
-fn send(input: net.ConnId, text: Str) {
-  input.add(text) catch e {
-    if e.cause is not :gone { fail Fault.no_answer }
-  }
+// Returns false if time ran out. A closed pipe isn't a fault, since it's a race whether a write
+// comes before or after the controller's exit. What it wrote, and how it exited, decide that.
+fn send(input: net.ConnId, text: Str) -> Bool {
+  input.add(text) catch e { return e.cause is :gone }
+  true
 }
 
 data Answer { requests: List<Request>, has_done_line: Bool }
