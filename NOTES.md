@@ -10,13 +10,14 @@ None.
 4. Every offered message is counted exactly once: as delivered, overwritten, refused or still waiting. A withdrawn one counts as refused.
 5. A controller never holds more messages than it has mailboxes, and is refused only when they're all full.
 6. No missed deadline is hidden, and the parts of a miss add up to exactly its delay.
-7. No controller is left running after the run, however it ends.
+7. No controller or helper is left running after the run, however it ends.
 8. Traffic is blamed for exactly the time in which the late offer had a mailbox or its sender had none free.
 9. A stand-in offers each message exactly once for each time that it's due in the run, and otherwise only as a retry.
 10. Time never passes while a stand-in has both a free mailbox and a refusal to retry, so its misses never say `no retry`.
 11. An offer that's reported as withdrawn is never delivered, and the others keep their order and payloads.
 12. A withdrawal never restarts a clock or merges waits. The withdrawn offer keeps its own clock, blame and counts.
 13. Nothing that's written after `stop` changes the number of misses.
+14. The computer's speed never decides whether a controller that exits early fails the run.
 
 ## Other rules
 - Ticks come at 0, `tick_us` and so on, up to but not including the end of the run. The wire runs between them, to the microsecond.
@@ -31,14 +32,15 @@ None.
 - A frame counts once in a miss, even if withdrawals split its blamed time into several parts.
 - The "crowded out by" line names the three largest rivals. It adds up the blamed time of all of a message's misses, so traffic that delayed two of its offers counts twice. It's left out if no other message was blamed.
 - Offers that a controller makes in its answer to `stop` are counted, but never sent. `done` is optional there.
-- A controller that exits early, writes a bad line or goes over a limit ends the run, and none of that tick's offers or withdrawals count, nor do stand-ins make any in it. If several fail in one tick, the first in the bus file is named.
+- A controller that ends without answering a tick, writes a bad line or goes over a limit ends the run, and none of that tick's offers or withdrawals count, nor do stand-ins make any in it. If several fail in one tick, the first in the bus file is named.
 - A pause of the whole run, as by Ctrl-Z, uses up at most a twentieth of `--timeout`, however long it is.
 - A line, with its LF or CR LF, may be 1,024 bytes longer than the longest name and payload that its controller can offer.
 - A sender receives its own message only if it subscribes to it.
 - When a run stops early, controllers get SIGTERM, and SIGKILL a second later. Processes that they started end with them.
 - If a controller can't start, those that have started are killed at once, with no SIGTERM.
 - A controller that closes its input hears nothing more, which isn't a failure in itself.
-- When a controller exits, the processes that it started have a second to finish its output, and are then killed, with a warning. So its answer to `stop` may take a second more than `--timeout`. In a tick, that second counts against `--timeout`.
+- A controller is over once its command has failed, or has exited with 0 and `stop` has come or its output has ended. What it left running then has a second, or the rest of `--timeout` if that's less, and is killed with a warning. A line that the kill leaves unfinished is dropped. The answer to `stop` may take a second more than `--timeout`.
+- If a command exits with 0 and leaves a helper that holds its output but doesn't answer, the run waits for all of `--timeout`, and the error names both the exit and the silence.
 - After a signal, the report's reader has 5 seconds to take the rest of it. A second Ctrl-C ends the program at once.
 - A run, a tick, a deadline, a transmission and each time in a schedule can each last at most 10^15 microseconds, which is about 31 years.
 - A stand-in offers nothing at or after the run's end, not even a retry. `--max-offers` doesn't limit it.

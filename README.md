@@ -104,7 +104,12 @@ It answers with any number of `offer NAME HEX` and `withdraw NAME` lines, and th
 
 **Even a replay must read its input.** Otherwise the pipe fills, and once `--timeout` is up, the run fails because it `didn't read its input`. To replay recorded answers, use `sh -c 'cat recording & cat > /dev/null; wait'`.
 
-When a controller exits, any helpers that it started have a second to finish its output, and are then killed. That only warns, since nothing after `stop` changes the number of misses. Any that a helper still held are left out of the counts.
+### Launchers and helpers
+A controller is its `command` together with every process that that starts. **If the command exits with 0, whatever it left running carries on for it, to the end of the run.** So `setsid` or a start script works, and so does a filter on the output.
+
+**Only the command's own exit code counts.** If it isn't 0, the run always fails with it: at the first tick that goes unanswered for a second, or else at `stop`. The exit code of a process that it left behind is never seen, so to have that count, use a launcher that waits, such as `setsid --wait`.
+
+After `stop`, once the command has exited, what's left has a second to finish, and is then killed. That only warns, since nothing after `stop` changes the number of misses. Any offers that a helper still held are left out of the counts.
 
 ### Taking an offer back
 `withdraw NAME` takes that message's newest offer out of its mailbox, which is free for the very next line. So a driver whose mailboxes are full of log blocks can answer:

@@ -1,10 +1,12 @@
 // One controller's process, and the pipes to it.
 import exec
+import io
 import net
 import streams
 import tasks
 import ./bus { Request }
-import ./network { ControllerId, Network }
+import ./network { ControllerId, Name, Network }
+import ./procfs
 import ./protocol { Line, Mistake, Vocabulary }
 
 // What's tolerated at each tick before a controller counts as stuck. Going over a limit ends the
@@ -17,6 +19,7 @@ pub type Fault =
   | long_line
   | too_many_offers
   | no_answer
+  | no_answer_after_exit
   | unread_input
   | hung_up
   | wrote_after_stop
@@ -30,6 +33,8 @@ pub fn Fault.describe(self) -> Text {
     :long_line => "wrote a line that's too long to be an offer"
     :too_many_offers => "made too many offers in one tick (see --max-offers)"
     :no_answer => "didn't respond in time (see --timeout)"
+    :no_answer_after_exit =>
+      "exited with code 0, and what it left running didn't respond in time (see --timeout)"
     :unread_input => "didn't read its input"
     :hung_up => "closed its output but didn't exit"
     :wrote_after_stop => "wrote more after its last `done`"
@@ -39,7 +44,7 @@ pub fn Fault.describe(self) -> Text {
 }
 
 // How long a controller has to clean up, between SIGTERM and SIGKILL. Its helpers have as long
-// after it exits, since its last offers may still be passing through them.
+// once it's over, since its last offers may still be passing through them.
 pub const grace = 1s
 
 // A line of a controller's output, as the proofs remember it.
@@ -49,7 +54,9 @@ fn RawLine.meaning(self, vocabulary: Vocabulary, now: Int) -> Line? {
   vocabulary.parse(@bytes, now) catch _ { return none }
 }
 
+// A controller's command, with all the processes that it starts.
 pub type Child {
+  name: Name,
   process: exec.Child,
   input: net.ConnId,
   output: net.ConnId,
@@ -82,7 +89,8 @@ pub fn Child.start(network: Network, id: ControllerId, folder: Path, patience: P
     output: :pipe,
     error: :inherit,
     folder,
-    group: :tree(grace),  // Whatever the controller starts ends with it.
+    // What the command leaves running carries on, until the Watchdog ends it.
+    group: :tree(forever),
   }
 
   command = network.controllers[id].command else panic("a stand-in is never started")
@@ -96,7 +104,7 @@ pub fn Child.start(network: Network, id: ControllerId, folder: Path, patience: P
   output = Exec.stream(process, :output) else panic("the output is a pipe")
   vocabulary = Vocabulary(network, id)
   lines = streams.LineReader.new_fail_fast(vocabulary.max_line_bytes)
-  Child { process, input, output, lines, vocabulary, patience }
+  Child { name: network.controllers[id].name, process, input, output, lines, vocabulary, patience }
 }
 
 pub fn Child.tell(edit self, lines: Str) { @news.add(lines) }
@@ -119,7 +127,7 @@ pub fn Child.tick(edit self, now: Int) -> List<Request> {
 
   prompt = replace(edit @news, "") + protocol.tick_line(now)
   input = @input
-  requests = with_timeout(@patience.timeout, () => {
+  requests = @watchdog().watch(@patience.timeout, is_last: false, () => {
     // Writing first could deadlock with a controller that offers as it reads, once both pipes fill.
     (answer, is_sent) = tasks.all(() => @read_answer(now), () => send(input, prompt))
     if not answer.has_done_line { fail @ending() }
@@ -148,7 +156,7 @@ pub fn Child.finish(edit self, now: Int) -> List<Request> {
 
   prompt = replace(edit @news, "") + protocol.stop_line(now)
   input = @input
-  requests = with_timeout(@patience.timeout + grace, () => {
+  requests = @watchdog().watch(@patience.timeout + grace, is_last: true, () => {
     (answer, is_sent) = tasks.all(
       () => @read_answer(now),
       () => {
@@ -170,16 +178,60 @@ pub fn Child.finish(edit self, now: Int) -> List<Request> {
 
 pub fn Child.terminate(self) { _ = exec.stop(@process, :term, grace) }
 
-const timeout_steps = 20
+// Looks after a controller's processes during an exchange.
+data Watchdog { process: exec.ChildId, input: net.ConnId, output: net.ConnId }
 
-// Cancels the waits of an exchange that takes too long. A plain deadline would pass while this
-// program is suspended, as by Ctrl-Z. Here a pause of any length uses up just one step.
-inline fn with_timeout<R: Any>(timeout: Duration, exchange: fn() -> R fails Fault) -> R {
-  tasks.cancel_when(exchange, () => {
-    for _ in 0..timeout_steps {
-      if tasks.sleep(timeout / timeout_steps) is not :woke { return }
-    }
-  })
+fn Child.watchdog(self) -> Watchdog {
+  Watchdog { process: @process.id(), input: @input, output: @output }
+}
+
+const min_steps = 20
+const max_step = 100ms
+
+// Cancels the waits of an exchange that takes too long.
+inline fn Watchdog.watch<R: Any>(
+  self,
+  timeout: Duration,
+  is_last: Bool,
+  exchange: fn() -> R fails Fault,
+) -> R {
+  tasks.cancel_when(exchange, () => @count_down(timeout, is_last)) catch fault {
+    has_exited = fault is :no_answer and procfs.progress(Exec.pid(@process)) is :succeeded
+    fail if has_exited { Fault.no_answer_after_exit } else { fault }
+  }
+}
+
+// A plain deadline would pass while this program is suspended, as by Ctrl-Z. Here a pause of any
+// length uses up just one step.
+fn Watchdog.count_down(self, timeout: Duration, is_last: Bool) {
+  steps = max(min_steps, timeout / max_step)
+  step = timeout / steps
+  var step_began = Clock.monotonic(), time_over = 0s
+  for steps_left in reverse 0..steps {
+    if tasks.sleep(step_began + step - Clock.monotonic()) is not :woke { return }
+    step_began = Clock.monotonic()
+    if not @is_over(is_last) { continue }
+    if time_over >= grace or steps_left == 0 { return @kill_helpers() }
+    time_over += step
+  }
+}
+
+// A command that exits with 0 may be a launcher, so its helpers carry on while they can still
+// answer.
+fn Watchdog.is_over(self, is_last: Bool) -> Bool {
+  match procfs.progress(Exec.pid(@process)) {
+    :running => false
+    :succeeded => is_last or not Net.is_open(@output)
+    :failed => true
+  }
+}
+
+// The exchange then ends by itself, with the command's exit.
+fn Watchdog.kill_helpers(self) {
+  Net.close(@input)
+  Net.close(@output)
+  _ = Exec.signal(@process, :kill, group: true)
+  _ = tasks.sleep(forever)
 }
 
 // Returns false if time ran out. A closed pipe isn't a fault, since it's a race whether a write
@@ -223,11 +275,10 @@ fn Child.next_line(edit self) -> Bool {
     }
   }
 
-  if has_line {
-    @lines_read = proof_only(@lines_read + [RawLine { bytes: @lines.line() }])
-  }
-
-  has_line
+  // The Watchdog may have cut the output off in the middle of a line.
+  if not has_line or not Net.is_open(@output) { return false }
+  @lines_read = proof_only(@lines_read + [RawLine { bytes: @lines.line() }])
+  true
 }
 
 fn Child.check_clean_exit(self) {
@@ -237,6 +288,13 @@ fn Child.check_clean_exit(self) {
 
 // Waits for a controller whose output has ended.
 fn Child.ending(self) -> Fault {
+  Net.close(@output)  // The Watchdog sees this, and knows that no helper is going to answer.
+  if exec.wait_and_kill_leftovers(@process) == true {
+    io.print_error(
+      "pretendbus: what {@name} left running was killed, and may have had more to write"
+    )
+  }
+
   match exec.wait_for_end(@process) {
     :exited(code) => :exited(code)
     :killed(signal) => :killed(signal)

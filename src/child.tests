@@ -1,8 +1,10 @@
 import exec { FakeExec, FakeStreams, Script, ScriptStep, Scripts }
+import system { FakeDisk }
 import ./bus { Offer }
 import ./samples { block, speed }
 
 with Exec, Scripts = FakeExec.new(), Net = FakeStreams.new()
+with Fs, Disk, FileInfo, FileControl = FakeDisk.new()
 
 // Starts `rear`, which takes these steps once it has read its first tick.
 fn rear(steps: List<ScriptStep>, code: Int = 0) -> Child {

@@ -91,6 +91,14 @@ def check_killed_after_stop(last_words):
     assert (result.returncode, result.stdout) == (0, bare.stdout), result
 
 
+def check_killed_before_reading_stop():
+    """Its last news is more than a pipe holds."""
+    answers = "yes 'offer m' | head -n 50000; echo done 2000"
+    script = f"echo done 0; echo done 1000; {answers}; sleep 60"
+    result = run(["setsid", "sh", "-c", script])
+    assert result.returncode == 0 and "killed," in result.stderr, result.stderr
+
+
 bare = run(["sh", "-c", ECU, "0"])
 assert bare.returncode == 0 and "0 deadlines missed in 3.000 ms" in bare.stdout, bare
 
@@ -100,6 +108,7 @@ kinds = [
     (check_exit_in_tick, HELPERS, ENDINGS, ["500ms", "60s"]),
     (check_exit_at_stop, HELPERS, ENDINGS),
     (check_killed_after_stop, ["", "off", "offer m 0", "done 30"]),
+    (check_killed_before_reading_stop,),
 ]
 with ThreadPoolExecutor(12) as pool:
     checks = [
