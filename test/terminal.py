@@ -1,13 +1,20 @@
 #!/usr/bin/env python3
-"""Runs the built program, $PROGRAM, at a terminal, with controllers that use that terminal."""
+"""Runs the built program, $PROGRAM, at a terminal, with controllers that use that terminal.
+
+None may freeze. What it writes to standard error is shown, and any use that the terminal refuses
+is named without waiting for --timeout.
+"""
+import itertools
 import json
 import os
 import pty
 import select
+import signal
 import subprocess
 import sys
 import tempfile
 import termios
+from concurrent.futures import ThreadPoolExecutor
 
 # Makes its input the controlling terminal of a new session, and runs its arguments there.
 LOGIN = """
@@ -19,6 +26,15 @@ for kind in [signal.SIGINT, signal.SIGTTIN, signal.SIGTTOU]:
 os.execv(sys.argv[1], sys.argv[1:])
 """
 REPORT = "0 deadlines missed in"
+
+WRAPPERS = [
+    'exec sh -c "$0"',
+    'sh -c "$0" | cat',
+    'exec timeout 1h sh -c "$0"',  # The terminal stops its child, but not it.
+    'exec 3<&0; sh -c "$0" <&3 &',
+]
+MOMENTS = ["read t; {}; echo done 0", "read t; echo done 0; read t; {}"]
+REFUSED_USES = ["read x </dev/tty", "head -n 1 /dev/tty", "stty -echo </dev/tty"]
 
 
 def run(command, tostop, interrupt_at=None, timeout="1h"):
@@ -59,8 +75,43 @@ def run(command, tostop, interrupt_at=None, timeout="1h"):
         os.close(keyboard)
 
 
-code, shown = run(["sh", "-c", "read t; read x </dev/tty; echo done 0"], tostop=False)
-assert code == 3 and "ecu tried to use the terminal" in shown, shown
+def check_refused(use, wrapper, moment, tostop):
+    code, shown = run(["sh", "-c", wrapper, moment.format(use)], tostop)
+    assert code == 3 and REPORT in shown and "ecu tried to use the terminal" in shown, shown
 
-code, shown = run(["sh", "-c", "read t; echo hi >&2; echo done 0"], tostop=True)
-assert code == 0 and shown.startswith("hi\n") and REPORT in shown, shown
+
+def check_logged(lines, wrapper, moment, tostop):
+    script = moment.format(f"yes hi | head -n {lines} >&2")
+    code, shown = run(["sh", "-c", wrapper, script], tostop)
+    assert code == 0 and REPORT in shown and shown.count("hi\n") == lines, shown[-500:]
+
+
+def check_interrupted(tostop):
+    """Ctrl-C doesn't reach the controller, which gets SIGTERM and can still log."""
+    script = "trap 'echo bye >&2; exit' TERM; read t; echo hi >&2; sleep 60 & wait"
+    code, shown = run(["sh", "-c", script], tostop, interrupt_at="hi")
+    assert code == -signal.SIGINT, shown
+    assert all(text in shown for text in ["bye", REPORT, "interrupted"]), shown
+
+
+def check_not_the_terminal(script, tostop):
+    """One that waits for a debugger, or logs without end, is only slow."""
+    code, shown = run(["sh", "-c", script], tostop, timeout="1s")
+    assert code == 3 and "ecu didn't respond in time" in shown, shown[-500:]
+
+
+kinds = [
+    (check_refused, REFUSED_USES, WRAPPERS, MOMENTS),
+    (check_logged, [1, 30_000], WRAPPERS[:3], MOMENTS),
+    (check_logged, [1], WRAPPERS[3:], MOMENTS[:1]),
+    (check_interrupted,),
+    (check_not_the_terminal, ["kill -STOP $$", "sh -c 'kill -STOP $$'; exit", "yes >&2"]),
+]
+with ThreadPoolExecutor(8) as pool:
+    checks = [
+        pool.submit(check, *case)
+        for check, *axes in kinds
+        for case in itertools.product(*axes, [False, True])
+    ]
+failures = [repr(check.exception()) for check in checks if check.exception()]
+assert not failures, f"{len(failures)} of {len(checks)} failed:\n" + "\n".join(failures)
