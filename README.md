@@ -31,7 +31,7 @@ The demo needs Python 3.10. Its engine has a bug, in that a log upload takes all
 | `--only engine,dash` | Runs just these controllers. All others [stand in](#stand-ins). |
 | `--quiet` | Leaves out the explanation of each miss. |
 | `--trace` | Prints every offer, withdrawal and transmission too. |
-| `--timeout 10s` | Sets the real time that a controller may take over one tick. Raise it to use a debugger. |
+| `--timeout 10s` | Sets the real time that a controller may take over one tick. Raise it to [use a debugger](#using-a-debugger). |
 | `--max-offers 100000` | Sets how many `offer` and `withdraw` lines a controller may write in one tick, to stop a runaway loop. |
 
 It exits with 0 if no deadline was missed, 1 if one was, and 2 if the run couldn't start. It exits with 3 if a controller failed or output was lost. After a controller's failure or Ctrl-C, it still reports the ticks that were completed. Ctrl-C can also stop a tick that stand-ins keep busy, which is then reported as far as it got.
@@ -110,6 +110,13 @@ A controller is its `command` together with every process that that starts. **If
 **Only the command's own exit code counts.** If it isn't 0, the run always fails with it: at the first tick that goes unanswered for a second, or else at `stop`. The exit code of a process that it left behind is never seen, so to have that count, use a launcher that waits, such as `setsid --wait`.
 
 After `stop`, once the command has exited, what's left has a second to finish, and is then killed. That only warns, since nothing after `stop` changes the number of misses. Any offers that a helper still held are left out of the counts.
+
+### Using a debugger
+Controllers run in the background, so that Ctrl-C goes to pretendbus. One that reads the terminal or sets its modes fails the run at once, because it `tried to use the terminal`. So don't start a debugger from `command`. Run with `--timeout 1h`, and attach from another terminal:
+
+    gdb -p PID
+
+The simulated clock waits while you're at a breakpoint. To attach before the first tick, have the command give its PID and wait for you, as in `["sh", "-c", "echo $$ >&2; sleep 20; exec ./engine"]`.
 
 ### Taking an offer back
 `withdraw NAME` takes that message's newest offer out of its mailbox, which is free for the very next line. So a driver whose mailboxes are full of log blocks can answer:

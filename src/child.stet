@@ -21,6 +21,7 @@ pub type Fault =
   | no_answer
   | no_answer_after_exit
   | unread_input
+  | used_terminal
   | hung_up
   | wrote_after_stop
   | exited(Int)
@@ -36,6 +37,8 @@ pub fn Fault.describe(self) -> Text {
     :no_answer_after_exit =>
       "exited with code 0, and what it left running didn't respond in time (see --timeout)"
     :unread_input => "didn't read its input"
+    :used_terminal =>
+      "tried to use the terminal, which only pretendbus may (run a debugger in another one)"
     :hung_up => "closed its output but didn't exit"
     :wrote_after_stop => "wrote more after its last `done`"
     :exited(code) => "exited with code {code}"
@@ -188,39 +191,75 @@ fn Child.watchdog(self) -> Watchdog {
 const min_steps = 20
 const max_step = 100ms
 
-// Cancels the waits of an exchange that takes too long.
-inline fn Watchdog.watch<R: Any>(
+// Cancels the waits of an exchange that takes too long, or that the terminal has frozen.
+inline fn Watchdog.watch(
   self,
   timeout: Duration,
   is_last: Bool,
-  exchange: fn() -> R fails Fault,
-) -> R {
-  tasks.cancel_when(exchange, () => @count_down(timeout, is_last)) catch fault {
+  exchange: fn() -> List<Request> fails Fault,
+) -> List<Request> {
+  var finding: Fault? = none
+  requests = tasks.cancel_when_with(
+    edit finding,
+    exchange,
+    (edit found) => found = @count_down(timeout, is_last),
+  ) catch fault {
     has_exited = fault is :no_answer and procfs.progress(Exec.pid(@process)) is :succeeded
-    fail if has_exited { Fault.no_answer_after_exit } else { fault }
+    fail finding else if has_exited { Fault.no_answer_after_exit } else { fault }
   }
+
+  if finding is some(fault) { fail fault }
+  requests
 }
 
 // A plain deadline would pass while this program is suspended, as by Ctrl-Z. Here a pause of any
 // length uses up just one step.
-fn Watchdog.count_down(self, timeout: Duration, is_last: Bool) {
+fn Watchdog.count_down(self, timeout: Duration, is_last: Bool) -> Fault? {
   steps = max(min_steps, timeout / max_step)
   step = timeout / steps
   var step_began = Clock.monotonic(), time_over = 0s
   for steps_left in reverse 0..steps {
-    if tasks.sleep(step_began + step - Clock.monotonic()) is not :woke { return }
+    if tasks.sleep(step_began + step - Clock.monotonic()) is not :woke { break }
     step_began = Clock.monotonic()
+    if @is_stopped_by_terminal() { return :used_terminal }
     if not @is_over(is_last) { continue }
-    if time_over >= grace or steps_left == 0 { return @kill_helpers() }
+    if time_over >= grace or steps_left == 0 {
+      @kill_helpers()
+      break
+    }
+
     time_over += step
   }
+
+  none
+}
+
+fn Watchdog.is_stopped_by_terminal(self) -> Bool {
+  pid = Exec.pid(@process)
+  if procfs.progress(pid) is :stopped and @take_stop_signal() is some(signal) {
+    return procfs.is_terminal_signal(signal)
+  }
+
+  procfs.has_helper_stopped_by_terminal(pid)
+}
+
+// Calls `Exec.wait` only when it has a stop to report, since an exit is for `Child.ending` to take.
+fn Watchdog.take_stop_signal(self) -> Int? {
+  tasks.limit_waits(1ms, () => {
+    has_news = Exec.wait_for_any([:child(@process)]) is :ready(_)
+    if has_news and not Exec.has_ended(@process) and Exec.wait(@process) is :stopped(signal) {
+      signal
+    } else {
+      none
+    }
+  })
 }
 
 // A command that exits with 0 may be a launcher, so its helpers carry on while they can still
 // answer.
 fn Watchdog.is_over(self, is_last: Bool) -> Bool {
   match procfs.progress(Exec.pid(@process)) {
-    :running => false
+    :running | :stopped => false
     :succeeded => is_last or not Net.is_open(@output)
     :failed => true
   }
