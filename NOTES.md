@@ -42,6 +42,7 @@ None.
 - A controller is over once its command has failed, or has exited with 0 and `stop` has come or its output has ended. What it left running then has a second, or the rest of `--timeout` if that's less, and is killed with a warning. A line that the kill leaves unfinished is dropped. The answer to `stop` may take a second more than `--timeout`.
 - If a command exits with 0 and leaves a helper that holds its output but doesn't answer, the run waits for all of `--timeout`, and the error names both the exit and the silence.
 - If the terminal stops any of a controller's processes, the run fails once an answer has been awaited for a tenth of a second. A stop for another reason, as by SIGSTOP or a debugger, only counts against `--timeout`.
+- If standard error is a terminal with `tostop` set when the run starts, the controllers' is a pipe, which is copied to it. Writing to /dev/tty then counts as using the terminal.
 - After a signal, the report's reader has 5 seconds to take the rest of it. A second Ctrl-C ends the program at once.
 - A run, a tick, a deadline, a transmission and each time in a schedule can each last at most 10^15 microseconds, which is about 31 years.
 - A stand-in offers nothing at or after the run's end, not even a retry. `--max-offers` doesn't limit it.

@@ -85,7 +85,7 @@ A message may have one schedule, and then a payload:
 - **Everything else** treats these offers like any others, except that `--max-offers` doesn't limit them. So a `queued` message that's due faster than the wire can carry it fills every mailbox that its sender has. A backlog of millions takes gigabytes, and its report may not be finished in the 5 seconds that it has after Ctrl-C.
 
 ## Writing a controller
-A controller reads lines on standard input and writes lines on standard output. Its standard error is passed through. TIME is in microseconds from the start, and HEX is the payload, which is left out if it's empty.
+A controller reads lines on standard input and writes lines on standard output. Its standard error is passed through, even after `stty tostop`. TIME is in microseconds from the start, and HEX is the payload, which is left out if it's empty.
 
 At each tick, it reads what has happened since the last one, and then `tick`:
 

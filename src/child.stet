@@ -86,11 +86,17 @@ pub spec fn Child.wrote(self, requests: [Request], first: Int, now: Int) -> Bool
     }
 }
 
-pub fn Child.start(network: Network, id: ControllerId, folder: Path, patience: Patience) -> Child {
+pub fn Child.start(
+  network: Network,
+  id: ControllerId,
+  folder: Path,
+  patience: Patience,
+  errors: exec.Stdio = :inherit,
+) -> Child {
   options = exec.Start {
     input: :pipe,
     output: :pipe,
-    error: :inherit,
+    error: errors,
     folder,
     // What the command leaves running carries on, until the Watchdog ends it.
     group: :tree(forever),

@@ -1,10 +1,12 @@
 // pretendbus BUS_FILE --for DURATION
 import cli
+import exec
 import io
 import sockets
 import system
 import tasks
 import ./child { Patience, grace }
+import ./error_output { with_error_output }
 import ./findings { Detail, Findings }
 import ./network { Network, max_time, parse }
 import ./printer { OutputLost, Printer }
@@ -67,7 +69,7 @@ fn play(edit simulation: Simulation, edit findings: Findings, edit printer: Prin
   printer.print(findings.observe(simulation.finish()))
 }
 
-fn run(network: Network, folder: Path, options: Options) -> u8 {
+fn run(network: Network, folder: Path, options: Options, errors: exec.Stdio) -> u8 {
   // A run that's completed and printed exits with 1 if a deadline was missed, and with 0 if none
   // was. No other run exits with either.
   claim (result <= 1) == (play returned _ and Printer.print never failed)
@@ -90,7 +92,7 @@ fn run(network: Network, folder: Path, options: Options) -> u8 {
   claim after play(_, _, _, _) failed _ { Simulation.terminate called }
 
   patience = Patience { timeout: options.timeout, max_offers: options.max_offers }
-  var simulation = Simulation.start(network, folder, patience) catch e {
+  var simulation = Simulation.start(network, folder, patience, errors) catch e {
     return complain(:bad_setup, e.describe())
   }
 
@@ -131,7 +133,7 @@ fn main() -> u8 {
   claim every run returned code { result == code }
   claim if result <= 1 { run returned _ or cli.read failed _ }  // The second is for --help.
   claim after parse(_) returned parsed { choose_controllers(parsed, _) called }
-  claim after choose_controllers(_, _) returned chosen { run(chosen, _, _) called }
+  claim after choose_controllers(_, _) returned chosen { run(chosen, _, _, _) called }
 
   options = cli.read<Options>("pretendbus") catch e { return cli.report(e) }
   text = io.read(options.bus_file.path()) catch e { return complain(:bad_setup, "{e.unquoted()}") }
@@ -145,9 +147,14 @@ fn main() -> u8 {
 
   folder: Path = "{options.bus_file.setting().parent_folder()}"
 
-  // After a signal, the run needs time to end its controllers and print what it has found.
-  (exit_code, received) =
-    sockets.until_signal([:int, :term, :hup], grace + 4s, () => run(network, folder, options))
-  if received is some(signal) { Signals.exit_with_signal(signal) }
-  exit_code
+  with_error_output(errors => {
+    // After a signal, the run needs time to end its controllers and print what it has found.
+    (exit_code, received) = sockets.until_signal(
+      [:int, :term, :hup],
+      grace + 4s,
+      () => run(network, folder, options, errors),
+    )
+    if received is some(signal) { Signals.exit_with_signal(signal) }
+    exit_code
+  })
 }

@@ -1,5 +1,6 @@
 // Keeps the controllers in lockstep with the bus. They work on each tick side by side, but the bus
 // sees nothing until all have answered, and then takes their answers in the bus file's order.
+import exec
 import tasks
 import ./bus { Bus, Event, Request }
 import ./child { Child, Fault, Patience }
@@ -71,7 +72,12 @@ spec fn have_heard(nodes: [Node], earlier: [Node], network: Network, events: [Ev
   }
 }
 
-pub fn Simulation.start(network: Network, folder: Path, patience: Patience) -> Simulation {
+pub fn Simulation.start(
+  network: Network,
+  folder: Path,
+  patience: Patience,
+  errors: exec.Stdio,
+) -> Simulation {
   claim if succeeds {
     result.network == network and result.bus.meter.now == 0 and result.bus.history.size == 0
   }
@@ -91,7 +97,7 @@ pub fn Simulation.start(network: Network, folder: Path, patience: Patience) -> S
   for id, controller in network.controllers {
     if controller.is_stand_in() { continue }
     name = controller.name
-    child = Child.start(network, id, folder, patience) catch fault {
+    child = Child.start(network, id, folder, patience, errors) catch fault {
       fail ControllerFailed { name, fault }
     }
 
