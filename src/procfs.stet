@@ -47,7 +47,8 @@ pub fn has_helper_stopped_by_terminal(pid: Int) -> Bool {
   var unseen = children(first.parent)
   while unseen.pop() is some(next) {
     found = stat(next) else continue
-    if found.state == "T" and is_terminal_signal(found.status) { return true }
+    is_stopped = found.state == "T" or found.state == "t"  // The second is under a tracer.
+    if is_stopped and is_terminal_signal(found.status) { return true }
     unseen.append(children(next))
   }
 

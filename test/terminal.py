@@ -100,8 +100,12 @@ def check_not_the_terminal(script, tostop):
     assert code == 3 and "ecu didn't respond in time" in shown, shown[-500:]
 
 
+can_trace = subprocess.run("strace true", shell=True, capture_output=True).returncode == 0
+tracers = ['exec strace -o /dev/null sh -c "$0"'] if can_trace else []
+
 kinds = [
     (check_refused, REFUSED_USES, WRAPPERS, MOMENTS),
+    (check_refused, REFUSED_USES[:1], tracers, MOMENTS),
     (check_logged, [1, 30_000], WRAPPERS[:3], MOMENTS),
     (check_logged, [1], WRAPPERS[3:], MOMENTS[:1]),
     (check_interrupted,),
