@@ -1,7 +1,7 @@
 # Notes
 
 ## Open questions
-None.
+- Should a launcher that exits with a code other than 0 end the run at once? If what it left running keeps answering, the run goes on and fails at `stop`, since stopping sooner would let the computer's speed choose the tick.
 
 ## Rules that must always hold
 1. Whenever the wire is free, the highest-priority waiting message goes next, at once, including one that was offered at that very microsecond.

@@ -133,7 +133,7 @@ From then on, the offer is treated like a refused one:
 - An offer that doesn't overwrite, whether it's accepted or refused, joins its message's oldest wait that has no mailbox, or starts one if there's none. So if two blocks are withdrawn and both are offered again, each is back on its own clock.
 - **Payloads play no part, so a new block can take over a withdrawn one's wait.** If you withdraw 01, offer 02 and only then offer 01 again, 02 is measured from 01's first offer, and 01 from its second. So 01 can be late, or never come, with no miss.
 
-A miss with withdrawals ends with a line such as `withdrawn 2 times`. Its `refused` line tells only of real refusals.
+Each such wait is held in memory, like an offer in a mailbox. A miss with withdrawals ends with a line such as `withdrawn 2 times`. Its `refused` line tells only of real refusals.
 
 As with `offer`, a name that the controller doesn't send is a bad line, and so is a missing name or an extra word. Each `withdraw` counts toward `--max-offers`, has no effect in a tick that fails, and also works in the answer to `stop`.
 
@@ -169,10 +169,10 @@ These are proved of the run around it:
 
 The proofs don't rule out a panic or a hang, and they stop at the following, which are only tested:
 - **Asking the controllers side by side.** A proof can't see that this asks each of them once, notices if one fails, leaves their news alone and keeps them in the bus file's order. So the rule that the computer's scheduling changes nothing rests on tests at that step.
-- **The pipes and the processes:** reading and writing bytes, that every line which a controller writes is read, the limits, signals, and that no child outlives the run. Nothing proves that a healthy controller is never reported as failed.
+- **The pipes and the processes:** reading and writing bytes, that every line which a controller writes is read, the limits, signals, the terminal, how an exit is judged, and that no child or helper outlives the run. Nothing proves that a healthy controller is never reported as failed.
 - **Parsing** the options, the bus file and each line from a controller. That includes refusing two messages with one priority, a subscriber that's listed twice or a bad schedule, exiting with 2 for a bad option or file, and that `--only` takes effect.
 - **The order of the stand-ins' offers within a microsecond,** and so which of their messages gets a free mailbox.
 - **The report's text,** including that every miss is explained, that a stand-in's never says `no retry`, the "crowded out by" totals and the wire's load.
 - **A miss's details:** its numbers of frames, overwrites, refusals and withdrawals, and what held the mailboxes.
 
-Three tests run the whole program on random bus files, with and without stand-ins and withdrawals, and with controllers that race and sometimes fail. They compare every line that they read, every word of the report and the exit code with a slow model's. Tests with real processes check that random pauses, the number of cores and a filter on a controller's output don't change a byte of the report. They also compare interrupted runs with undisturbed ones, even in the middle of the longest tick, and try children that misbehave and a driver that withdraws nearly 100,000 blocks in a tick.
+Three tests run the whole program on random bus files, with and without stand-ins and withdrawals, and with controllers that race and sometimes fail. They compare every line that they read, every word of the report and the exit code with a slow model's. Tests with real processes check that random pauses, the number of cores and a filter on a controller's output don't change a byte of the report. They also compare interrupted runs with undisturbed ones, even in the middle of the longest tick, and try children that misbehave, launchers and helpers at several speeds, controllers that use a real terminal, and a driver that withdraws nearly 100,000 blocks in a tick.
