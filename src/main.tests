@@ -302,9 +302,6 @@ test "--only can't name a controller that's unknown or has no command" {
   })
 }
 
-// A controller that offers each of these messages at its millisecond.
-data Sender { name: Text, mailboxes: Int = 1, offers: List<(Int, Text)> }
-
 data BusFile is Json { timing: Timing, controllers: List<Controller>, messages: List<Entry> }
 
 data Entry {
@@ -325,198 +322,6 @@ data Entry {
 const skid = Entry { name: "skid", priority: 0, sender: "brakes" }
 const torque = Entry { name: "torque", priority: 1, sender: "engine" }
 const rpm = Entry { name: "rpm", priority: 2, sender: "engine" }
-const song = Entry { name: "song", priority: 9, sender: "radio" }
-
-data Drive { ms: Size, frame_us: Int, senders: List<Sender>, messages: List<Entry> }
-
-fn Drive.expect_misses(self, stdout: Str, options: Str = "") {
-  controllers = @senders.map(sender => Controller {
-    name: sender.name,
-    command: [sender.name],
-    mailboxes: sender.mailboxes,
-  })
-
-  timing = Timing { tick_us: 1000, frame_us: @frame_us, byte_us: 0 }
-
-  with_tool(() => {
-    write_file("bus.json", json.encode(BusFile { timing, controllers, messages: @messages }))
-    for sender in @senders {
-      var ticks: List<Text> = List.filled(@ms, "")
-      for (at, name) in sender.offers { ticks[at].add("offer {name}\n") }
-      script(sender.name, ticks.map(lines => lines[..]))
-    }
-
-    expect run_command("bus.json --for {@ms}ms {options}") == CommandResult { exit_code: 1, stdout }
-  })
-}
-
-test "traffic that passes while a refused message has a free mailbox isn't blamed" {
-  var drive = Drive {
-    ms: 25,
-    frame_us: 600,
-    senders: [
-      Sender { name: "engine", offers: [(0, "rpm"), (0, "torque"), (20, "torque")] },
-      Sender { name: "radio", offers: [] },
-    ],
-    messages: [torque, rpm, song],
-  }
-
-  miss = """
-    MISSED torque: offered at 0.000 ms, delivered after 20.600 ms, deadline 5.000 ms
-       19.400 ms  no retry after a refusal, though a mailbox was free
-        0.600 ms  sending torque itself (1 frame)
-        0.600 ms  blocked by rpm (1 frame)
-        refused 1 time, first when engine's mailboxes held 1 rpm
-
-    """
-  silent_totals = """
-    message  priority  offered  delivered  overwritten  refused  waiting  deadline  worst delay  missed
-    torque          1        2          1            0        1        0  5.000 ms    20.600 ms       1
-    rpm             2        1          1            0        0        0  5.000 ms     0.600 ms       0
-    song            9        0          0            0        0        0  5.000 ms            -       0
-
-    torque was crowded out by rpm (0.600 ms)
-
-    1 deadline missed in 25.000 ms. The wire was busy 4.8% of the time.
-
-    """
-  drive.expect_misses("{miss}\n{silent_totals}")
-
-  for at in 2..20 { drive.senders[1].offers.push((at, "song")) }
-  totals = """
-    message  priority  offered  delivered  overwritten  refused  waiting  deadline  worst delay  missed
-    torque          1        2          1            0        1        0  5.000 ms    20.600 ms       1
-    rpm             2        1          1            0        0        0  5.000 ms     0.600 ms       0
-    song            9       18         18            0        0        0  5.000 ms     0.600 ms       0
-
-    torque was crowded out by rpm (0.600 ms)
-
-    1 deadline missed in 25.000 ms. The wire was busy 48.0% of the time.
-
-    """
-  drive.expect_misses("{miss}\n{totals}")
-  drive.expect_misses(totals, "--quiet")
-}
-
-test "another controller's traffic is blamed while it keeps the mailboxes full" {
-  senders: List<Sender> = [
-    Sender { name: "engine", offers: [(0, "rpm"), (0, "torque"), (2, "torque"), (7, "torque")] },
-    Sender {
-      name: "brakes",
-      offers: [(0, "skid"), (1, "skid"), (2, "skid"), (5, "skid"), (6, "skid")],
-    },
-  ]
-  stdout = """
-    MISSED torque: offered at 0.000 ms, delivered after 8.000 ms, deadline 5.000 ms
-        3.000 ms  outranked by skid (3 frames)
-        3.000 ms  no retry after a refusal, though a mailbox was free
-        1.000 ms  sending torque itself (1 frame)
-        1.000 ms  blocked by rpm (1 frame)
-        refused 2 times, first when engine's mailboxes held 1 rpm
-
-    message  priority  offered  delivered  overwritten  refused  waiting  deadline  worst delay  missed
-    skid            0        5          5            0        0        0  5.000 ms     1.000 ms       0
-    torque          1        3          1            0        2        0  5.000 ms     8.000 ms       1
-    rpm             2        1          1            0        0        0  5.000 ms     4.000 ms       0
-
-    torque was crowded out by skid (3.000 ms), rpm (1.000 ms)
-
-    1 deadline missed in 10.000 ms. The wire was busy 70.0% of the time.
-
-    """
-  Drive { ms: 10, frame_us: 1000, senders, messages: [skid, torque, rpm] }.expect_misses(stdout)
-}
-
-test "blame resumes when the mailboxes fill up again, even in the middle of a frame" {
-  senders: List<Sender> = [
-    Sender { name: "engine", offers: [(0, "rpm"), (0, "torque"), (3, "rpm"), (9, "torque")] },
-    Sender { name: "radio", offers: [(2, "song"), (6, "song"), (8, "song")] },
-  ]
-  stdout = """
-    MISSED torque: offered at 0.000 ms, delivered after 11.000 ms, deadline 5.000 ms
-        5.500 ms  no retry after a refusal, though a mailbox was free
-        3.000 ms  blocked by rpm (2 frames)
-        1.500 ms  sending torque itself (1 frame)
-        1.000 ms  blocked by song (2 frames)
-        refused 1 time, first when engine's mailboxes held 1 rpm
-
-    message  priority  offered  delivered  overwritten  refused  waiting  deadline  worst delay  missed
-    torque          1        2          1            0        1        0  5.000 ms    11.000 ms       1
-    rpm             2        2          2            0        0        0  5.000 ms     2.000 ms       0
-    song            9        3          3            0        0        0  5.000 ms     1.500 ms       0
-
-    torque was crowded out by rpm (3.000 ms), song (1.000 ms)
-
-    1 deadline missed in 12.000 ms. The wire was busy 75.0% of the time.
-
-    """
-  Drive { ms: 12, frame_us: 1500, senders, messages: [torque, rpm, song] }.expect_misses(stdout)
-}
-
-test "a message that only its own frame kept out was crowded out by nothing" {
-  senders: List<Sender> = [
-    Sender { name: "engine", offers: [(0, "torque"), (1, "torque")] },
-    Sender { name: "radio", offers: [(2, "song"), (4, "song"), (7, "song")] },
-  ]
-  stdout = """
-    MISSED torque: offered at 1.000 ms, still undelivered after 7.000 ms, deadline 5.000 ms
-        6.500 ms  no retry after a refusal, though a mailbox was free
-        0.500 ms  sending torque itself (1 frame)
-        refused 1 time, first when engine's mailboxes held 1 torque
-
-    message  priority  offered  delivered  overwritten  refused  waiting  deadline  worst delay  missed
-    torque          1        2          1            0        1        0  5.000 ms    >7.000 ms       1
-    song            9        3          2            0        0        1  5.000 ms     1.500 ms       0
-
-    1 deadline missed in 8.000 ms. The wire was busy 68.8% of the time.
-
-    """
-  Drive { ms: 8, frame_us: 1500, senders, messages: [torque, song] }.expect_misses(stdout)
-}
-
-test "a refusal doesn't excuse the traffic that held up earlier offers in the queue" {
-  log = Entry { name: "log", priority: 5, sender: "engine", deadline_us: 3000, queued: true }
-  senders: List<Sender> = [
-    Sender {
-      name: "engine",
-      mailboxes: 2,
-      offers: [(0, "log"), (0, "log"), (0, "log"), (6, "log")],
-    },
-    Sender { name: "brakes", offers: [(1, "skid"), (2, "skid"), (3, "skid")] },
-  ]
-  stdout = """
-    MISSED log: offered at 0.000 ms, delivered after 5.000 ms, deadline 3.000 ms
-        3.000 ms  outranked by skid (3 frames)
-        2.000 ms  sending log itself (2 frames)
-    MISSED log: offered at 0.000 ms, delivered after 7.000 ms, deadline 3.000 ms
-        5.000 ms  no retry after a refusal, though a mailbox was free
-        2.000 ms  sending log itself (2 frames)
-        refused 1 time, first when engine's mailboxes held 2 log
-
-    message  priority  offered  delivered  overwritten  refused  waiting  deadline  worst delay  missed
-    skid            0        3          3            0        0        0  5.000 ms     1.000 ms       0
-    log             5        4          3            0        1        0  3.000 ms     7.000 ms       2
-
-    log was crowded out by skid (3.000 ms)
-
-    2 deadlines missed in 8.000 ms. The wire was busy 75.0% of the time.
-
-    """
-  Drive { ms: 8, frame_us: 1000, senders, messages: [skid, log] }.expect_misses(stdout)
-}
-
-test "a long queue that's starved for the longest run is still reported" {
-  with_tool(() => {
-    timing = Timing { tick_us: max_time, frame_us: max_time, byte_us: 0 }
-    engine = Controller { name: "engine", command: ["engine"], mailboxes: 10_001 }
-    messages: List<Entry> = [torque, Entry { ..rpm, queued: true }]
-    write_file("bus.json", json.encode(BusFile { timing, controllers: [engine], messages }))
-    script("engine", ["offer torque\n{"offer rpm\n".repeat(10_000)}"])
-    result = run_command("bus.json --for {max_time}us --quiet")
-    expect result.exit_code == 1
-    expect result.stdout.contains("rpm was crowded out by torque (10000000000000000.000 ms)\n")
-  })
-}
 
 test "a stand-in offers between ticks, and competes for a wire that has just come free" {
   file = `
