@@ -40,10 +40,12 @@ pub fn stand_in(name: Str, mailboxes: Int = 1) -> Controller {
   Controller { name, command: none, mailboxes }
 }
 
+pub fn TestBus.save(self) { scenarios.write_file("bus.json", json.encode(self)) }
+
 // Plays the scene on a new machine, where bus.json holds this bus.
 pub fn with_bus(bus: TestBus, scene: fn()) {
   with_tool(() => {
-    scenarios.write_file("bus.json", json.encode(bus))
+    bus.save()
     scene()
   })
 }
