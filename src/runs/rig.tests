@@ -40,6 +40,29 @@ pub fn stand_in(name: Str, mailboxes: Int = 1) -> Controller {
   Controller { name, command: none, mailboxes }
 }
 
+// A bus for tests in which it matters little.
+pub fn car() -> TestBus {
+  TestBus {
+    timing: timing(frame_us: 400, byte_us: 100),
+    controllers: [
+      Controller { ..running("rear"), command: ["rear", "-v"] },
+      running("front", mailboxes: 2),
+    ],
+    messages: [
+      TestMessage {
+        name: "brake",
+        priority: 1,
+        sender: "front",
+        max_bytes: 8,
+        deadline_us: 1200,
+        subscribers: ["rear"],
+      },
+      TestMessage { name: "speed", priority: 2, sender: "rear", max_bytes: 8, deadline_us: 1000 },
+      TestMessage { name: "block", priority: 3, sender: "rear", max_bytes: 8, deadline_us: 2000 },
+    ],
+  }
+}
+
 pub fn TestBus.save(self) { scenarios.write_file("bus.json", json.encode(self)) }
 
 // Plays the scene on a new machine, where bus.json holds this bus.

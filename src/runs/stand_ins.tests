@@ -2,7 +2,9 @@
 import exec { Script }
 import server/scenarios { CommandResult, run_command }
 import /src/network { Controller, Timing, max_time }
-import ./rig { TestBus, TestMessage, running, script, stand_in, timing, with_bus, without_layout }
+import ./rig {
+  TestBus, TestMessage, car, running, script, stand_in, timing, with_bus, without_layout,
+}
 
 with scenarios
 
@@ -15,6 +17,18 @@ const torque = TestMessage {
 }
 
 const rpm = TestMessage { name: "rpm", priority: 2, sender: "engine", after: "torque" }
+
+test "a controller with no command stands in, and no process runs for it" {
+  var bus = car()
+  bus.controllers[0] = stand_in("rear")
+  with_bus(bus, () => {
+    script("front", 1, [(0, "offer brake")])
+    result = run_command("bus.json --for 1ms")
+    expect result.exit_code == 0 and Exec.calls == [["front"]]
+    expect Exec.stdin_of(0) == "tick 0\naccepted 0 brake\nsent 400 brake\nstop 1000\n"
+    expect result.stdout.contains(" 0\n\nStand-ins: rear\n0 deadlines missed in 1.000 ms.")
+  })
+}
 
 test "a stand-in offers between ticks, and competes for a wire that has just come free" {
   bus = TestBus {
