@@ -59,6 +59,15 @@ test "a bad option, bus file or program exits with 2" {
   })
 }
 
+test "two messages with one priority exit with 2" {
+  var bus = car()
+  for edit message in bus.messages[..2] { message.priority = 30 }
+  with_bus(bus, () => {
+    stderr = "pretendbus: bus.json: two messages have priority 30\n"
+    expect run_command("bus.json --for 1ms") == CommandResult { exit_code: 2, stderr }
+  })
+}
+
 test "--only runs just the controllers that it names" {
   with_bus(car(), () => {
     script("front", 1)

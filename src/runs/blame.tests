@@ -1,7 +1,7 @@
 // Which traffic a report blames for a miss.
 import server/scenarios { CommandResult, run_command }
 import /src/network { max_time }
-import ./rig { TestBus, TestMessage, running, script, timing, with_bus }
+import ./rig { TestBus, TestMessage, running, script, stand_in, timing, with_bus }
 
 with scenarios
 
@@ -212,5 +212,48 @@ test "a long queue that's starved for the longest run is still reported" {
     result = run_command("bus.json --for {max_time}us --quiet")
     expect result.exit_code == 1
     expect result.stdout.contains("rpm was crowded out by torque (10000000000000000.000 ms)\n")
+  })
+}
+
+test "the three largest rivals are named, and the more urgent comes first in a tie" {
+  body = TestMessage { name: "", priority: 0, sender: "body", deadline_us: 2000, every_us: 5000 }
+  bus = TestBus {
+    timing: timing(frame_us: 100, byte_us: 100),
+    controllers: [stand_in("body", mailboxes: 6)],
+    messages: [
+      TestMessage { ..body, name: "door", priority: 1, max_bytes: 1 },
+      TestMessage { ..body, name: "lamp", priority: 2, max_bytes: 3 },
+      TestMessage { ..body, name: "seat", priority: 3, max_bytes: 3 },
+      TestMessage { ..body, name: "horn", priority: 4 },
+      TestMessage { ..body, name: "fan", priority: 5, max_bytes: 2 },
+      TestMessage { ..body, name: "wiper", priority: 9, deadline_us: 1000 },
+    ],
+  }
+
+  stdout = """
+    MISSED wiper: offered at 0.000 ms, delivered after 1.500 ms, deadline 1.000 ms
+        0.400 ms  outranked by lamp (1 frame)
+        0.400 ms  outranked by seat (1 frame)
+        0.300 ms  outranked by fan (1 frame)
+        0.200 ms  outranked by door (1 frame)
+        0.100 ms  outranked by horn (1 frame)
+        0.100 ms  sending wiper itself (1 frame)
+
+    message  priority  offered  delivered  overwritten  refused  waiting  deadline  worst delay  missed
+    door            1        1          1            0        0        0  2.000 ms     0.200 ms       0
+    lamp            2        1          1            0        0        0  2.000 ms     0.600 ms       0
+    seat            3        1          1            0        0        0  2.000 ms     1.000 ms       0
+    horn            4        1          1            0        0        0  2.000 ms     1.100 ms       0
+    fan             5        1          1            0        0        0  2.000 ms     1.400 ms       0
+    wiper           9        1          1            0        0        0  1.000 ms     1.500 ms       1
+
+    wiper was crowded out by lamp (0.400 ms), seat (0.400 ms), fan (0.300 ms) and 2 more
+
+    Stand-ins: body
+    1 deadline missed in 2.500 ms. The wire was busy 60.0% of the time.
+
+    """
+  with_bus(TestBus { ..bus, messages: each(bus.messages, bus.messages.reversed()) }, () => {
+    expect run_command("bus.json --for 2500us") == CommandResult { exit_code: 1, stdout }
   })
 }

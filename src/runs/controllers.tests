@@ -139,6 +139,69 @@ test "of two faults in a tick, the one that's reported doesn't depend on timing"
   })
 }
 
+test "a late exit is reported ahead of a later controller's bad line, and neither's offers count" {
+  bus = TestBus {
+    timing: timing(frame_us: 400),
+    controllers: [running("engine"), running("brakes")],
+    messages: [
+      TestMessage { name: "skid", priority: 10, sender: "brakes", deadline_us: 2000 },
+      torque,
+    ],
+  }
+
+  stdout = """
+    message  priority  offered  delivered  overwritten  refused  waiting  deadline  worst delay  missed
+    skid           10        1          1            0        0        0  2.000 ms     0.400 ms       0
+    torque         30        1          1            0        0        0  2.000 ms     0.800 ms       0
+
+    0 deadlines missed in 1.000 ms. The wire was busy 80.0% of the time.
+
+    """
+  with_bus(bus, () => {
+    Exec.register("engine", Script {
+      code: 5,
+      steps: [
+        :read_until("tick 0\n"),
+        :stdout("offer torque\ndone 0\n"),
+        :sleep(1s),
+        :stdout("offer torque\n"),
+      ],
+    })
+
+    script("brakes", 3, [(0, "offer skid"), (1, "offer skid"), (1, "hello")])
+    stderr = "pretendbus: stopped at 1.000 ms: engine exited with code 5\n"
+    expect run_command("bus.json --for 3ms") == CommandResult { exit_code: 3, stdout, stderr }
+  })
+}
+
+test "a line after the last `done` fails the run, and isn't counted" {
+  bus = TestBus {
+    timing: timing(frame_us: 400),
+    controllers: [running("engine")],
+    messages: [torque],
+  }
+
+  stdout = """
+    message  priority  offered  delivered  overwritten  refused  waiting  deadline  worst delay  missed
+    torque         30        1          1            0        0        0  2.000 ms     0.400 ms       0
+
+    0 deadlines missed in 1.000 ms. The wire was busy 40.0% of the time.
+
+    """
+  with_bus(bus, () => {
+    Exec.register("engine", Script {
+      steps: [
+        :stdout("offer torque\ndone 0\n"),
+        :read_to_end,
+        :stdout("offer torque\ndone 1000\noffer torque\n"),
+      ],
+    })
+
+    stderr = "pretendbus: stopped at 1.000 ms: engine wrote more after its last `done`\n"
+    expect run_command("bus.json --for 1ms") == CommandResult { exit_code: 3, stdout, stderr }
+  })
+}
+
 test "controllers that ignore SIGTERM are all killed a second later" {
   with_bus(car(), () => {
     for name in ["front", "rear"] {

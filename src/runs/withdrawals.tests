@@ -548,3 +548,47 @@ test "each withdrawal counts toward --max-offers" {
       == CommandResult { exit_code: 3, stdout, stderr }
   })
 }
+
+test "a frame counts once, though withdrawals split its blame" {
+  picture = TestMessage {
+    name: "picture",
+    priority: 10,
+    sender: "camera",
+    max_bytes: 3,
+    every_us: 6000,
+  }
+
+  bus = TestBus {
+    timing: timing(frame_us: 500, byte_us: 1000),
+    controllers: [running("engine"), stand_in("camera")],
+    messages: [picture, TestMessage { ..torque, max_bytes: 0, deadline_us: 5000 }],
+  }
+
+  stdout = """
+    MISSED torque: offered at 0.000 ms, delivered after 10.000 ms, deadline 5.000 ms
+        5.000 ms  no retry after a refusal, though a mailbox was free
+        4.500 ms  outranked by picture (2 frames)
+        0.500 ms  sending torque itself (1 frame)
+        withdrawn 2 times
+
+    message  priority  offered  delivered  overwritten  refused  waiting  deadline  worst delay  missed
+    picture        10        2          2            0        0        0  5.000 ms     3.500 ms       0
+    torque         30        3          1            0        2        0  5.000 ms    10.000 ms       1
+
+    torque was crowded out by picture (4.500 ms)
+
+    Stand-ins: camera
+    1 deadline missed in 11.000 ms. The wire was busy 68.2% of the time.
+
+    """
+  with_bus(bus, () => {
+    script("engine", 11, [
+      (0, "offer torque"),
+      (1, "withdraw torque"),
+      (2, "offer torque"),
+      (3, "withdraw torque"),
+      (7, "offer torque"),
+    ])
+    expect run_command("bus.json --for 11ms") == CommandResult { exit_code: 1, stdout }
+  })
+}
