@@ -4,10 +4,10 @@
 Each controller's offers depend on every line that it has read, so any difference between two runs
 spreads. The runs differ in how their processes are scheduled, and must print the same bytes.
 """
-import json
 import os
-import subprocess
 import sys
+
+from harness import Rig
 
 CONTROLLERS = 40
 MESSAGES_EACH = 10
@@ -60,16 +60,13 @@ def bus_file(jitter):
     }
 
 
-def run(jitter):
-    with open("bus.json", "w") as file:
-        json.dump(bus_file(jitter), file)
-    command = [os.environ["PROGRAM"], "bus.json", "--for", "500ms", "--trace", "--timeout", "2m"]
-    result = subprocess.run(command, stdout=subprocess.PIPE, text=True)
-    assert result.returncode == 1, result.returncode
+def run(rig):
+    result = rig.run("--for 500ms --trace --timeout 2m", seconds=None)
+    assert result.returncode == 1, result.stderr
     return result.stdout
 
 
-def check_counts(report):
+def check_counts(rig, report):
     """Compares the summary with what the controllers themselves counted."""
     rows = [line.split() for line in report.split("\n\n")[1].splitlines()[1:]]
     assert len(rows) == CONTROLLERS * MESSAGES_EACH
@@ -77,13 +74,14 @@ def check_counts(report):
     assert offered == sum(fates) and all(fates), (offered, fates)
     assert sum(int(row[-1]) for row in rows) == report.count("MISSED ")
 
-    counts = [open(f"c{n}.counts").read().split() for n in range(CONTROLLERS)]
+    counts = [(rig.folder / f"c{n}.counts").read_text().split() for n in range(CONTROLLERS)]
     assert sum(int(count[0]) for count in counts) == offered
     assert sum(int(count[1]) for count in counts) == 2 * fates[0]
 
 
-report = run(jitter=0)
-check_counts(report)
-assert run(jitter=0.003) == report, "random pauses changed the report"
+steady = Rig(bus_file(jitter=0))
+report = run(steady)
+check_counts(steady, report)
+assert run(Rig(bus_file(jitter=0.003))) == report, "random pauses changed the report"
 os.sched_setaffinity(0, {min(os.sched_getaffinity(0))})
-assert run(jitter=0) == report, "running on one core changed the report"
+assert run(steady) == report, "running on one core changed the report"

@@ -4,25 +4,21 @@
 None may freeze. What it writes to standard error is shown, and any use that the terminal refuses
 is named without waiting for --timeout.
 """
-import itertools
-import json
 import os
 import pty
 import select
 import signal
 import subprocess
 import sys
-import tempfile
 import termios
-from concurrent.futures import ThreadPoolExecutor
+
+from harness import Rig, check_all, ecu_bus
 
 # Makes its input the controlling terminal of a new session, and runs its arguments there.
 LOGIN = """
-import fcntl, os, signal, sys, termios
+import fcntl, os, sys, termios
 os.setsid()
 fcntl.ioctl(0, termios.TIOCSCTTY)
-for kind in [signal.SIGINT, signal.SIGTTIN, signal.SIGTTOU]:
-    signal.signal(kind, signal.SIG_DFL)
 os.execv(sys.argv[1], sys.argv[1:])
 """
 REPORT = "0 deadlines missed in"
@@ -34,26 +30,18 @@ WRAPPERS = [
     'exec 3<&0; sh -c "$0" <&3 &',
 ]
 MOMENTS = ["read t; {}; echo done 0", "read t; echo done 0; read t; {}"]
+TOSTOP = [False, True]
 REFUSED_USES = ["read x </dev/tty", "head -n 1 /dev/tty", "stty -echo </dev/tty"]
 
 
 def run(command, tostop, interrupt_at=None, timeout="1h"):
     """Returns the exit code and all that the terminal showed. Types Ctrl-C at that text."""
-    bus = {
-        "timing": {"tick_us": 1000, "frame_us": 400, "byte_us": 0},
-        "controllers": [{"name": "ecu", "command": command, "mailboxes": 1}],
-        "messages": [],
-    }
-    path = f"{tempfile.mkdtemp(dir='.')}/bus.json"
-    with open(path, "w") as file:
-        json.dump(bus, file)
-
     keyboard, terminal = pty.openpty()
     modes = termios.tcgetattr(terminal)
     modes[3] |= termios.TOSTOP if tostop else 0
     termios.tcsetattr(terminal, termios.TCSANOW, modes)
     modes = termios.tcgetattr(terminal)
-    program = [os.environ["PROGRAM"], path, "--for", "1ms", "--timeout", timeout]
+    program = Rig(ecu_bus(command)).command(f"--for 1ms --timeout {timeout}")
     process = subprocess.Popen(
         [sys.executable, "-c", LOGIN, *program], stdin=terminal, stdout=terminal, stderr=terminal
     )
@@ -111,11 +99,4 @@ kinds = [
     (check_interrupted,),
     (check_not_the_terminal, ["kill -STOP $$", "sh -c 'kill -STOP $$'; exit", "yes >&2"]),
 ]
-with ThreadPoolExecutor(8) as pool:
-    checks = [
-        pool.submit(check, *case)
-        for check, *axes in kinds
-        for case in itertools.product(*axes, [False, True])
-    ]
-failures = [repr(check.exception()) for check in checks if check.exception()]
-assert not failures, f"{len(failures)} of {len(checks)} failed:\n" + "\n".join(failures)
+check_all([(*kind, TOSTOP) for kind in kinds], at_once=8)

@@ -4,10 +4,9 @@
 It knows what to offer again only from its `withdrawn` lines. Every block has to arrive once and in
 order, even if a tick has all the 100,000 lines that --max-offers allows.
 """
-import json
-import os
-import subprocess
 import sys
+
+from harness import Rig
 
 DRIVER = """
 import sys
@@ -40,11 +39,10 @@ def check(blocks):
             {"name": "log", "priority": 2, "queued": True, **message},
         ],
     }
-    with open("bus.json", "w") as file:
-        json.dump(bus, file)
+    result = Rig(bus).run("--for 3100ms --trace --timeout 2m", seconds=None)
+    assert result.returncode == 0, result.stderr
 
-    run = [os.environ["PROGRAM"], "bus.json", "--for", "3100ms", "--trace", "--timeout", "2m"]
-    trace, table, _ = subprocess.check_output(run, text=True).split("\n\n")
+    trace, table, _ = result.stdout.split("\n\n")
     delivered = [int(line.split()[-1], 16) for line in trace.splitlines() if "delivered  log" in line]
     assert delivered == list(range(blocks))
 
