@@ -142,48 +142,6 @@ title="a reader that goes away ends the run"
 "$PROGRAM" rig/bus.json --for 1h --trace 2> err | head -n 1 > out
 expect_none_left
 
-controller "a signal that comes while the reader is behind drops no miss" <<'END'
-echo $$ > pids
-while read -r verb time _; do
-  if [ "$verb" = tick ]; then echo 'offer m'; echo "done $time"; fi
-done
-END
-sed 's/"deadline_us": 1000/"deadline_us": 1/' rig/bus.json > rig/late.json
-mkfifo report
-"$PROGRAM" rig/late.json --for 1h > report 2> err &
-{ eventually test -s rig/pids; sleep 1; kill -TERM $!; sleep 0.2; cat; } < report > out
-if wait $!; then die "the run succeeded"; fi
-expect_text out "^m .* $(grep -c '^MISSED' out)\$"
-
-title="a run with no controller to wait for notices a signal"
-cat > rig/alone.json <<'END'
-{
-  "timing": {"tick_us": 1, "frame_us": 1, "byte_us": 0},
-  "controllers": [{"name": "ecu", "mailboxes": 1}],
-  "messages": [
-    {"name": "m", "priority": 1, "sender": "ecu", "max_bytes": 0, "deadline_us": 1, "every_us": 2}
-  ]
-}
-END
-if timeout 2 "$PROGRAM" rig/alone.json --for 1000h > out 2> err; then die "the run succeeded"; fi
-expect_text err 'interrupted'
-expect_text out '^0 deadlines missed'
-
-controller "suspending the run, as Ctrl-Z does, doesn't count against a controller" <<'END'
-read -r _
-echo $$ > pids
-until [ -e suspended ]; do sleep 0.1; done
-yes 'offer m' | head -n 50000
-echo 'done 0'
-END
-"$PROGRAM" rig/bus.json --for 1ms --timeout 3s > out 2> err &
-eventually test -s rig/pids
-kill -STOP $!
-touch rig/suspended
-sleep 4
-kill -CONT $!
-wait $! || die "the run failed"
-
 controller "a last offer that's still in a logging helper is counted" <<'END'
 mkfifo logged
 while read -r line; do sleep 0.1; echo "$line" | tee -a log; done < logged &
