@@ -51,6 +51,21 @@ class Rig:
     def has(self, name):
         return (self.folder / name).exists()
 
+    def pids(self):
+        """The ids that a controller has written to its file `pids`."""
+        return (self.folder / "pids").read_text().split() if self.has("pids") else []
+
+    def expect_none_left(self):
+        assert self.pids(), "the controller didn't record its processes"
+        eventually(lambda: not any(is_alive(pid) for pid in self.pids()))
+
+
+def is_alive(pid):
+    try:
+        return "State:\tZ" not in Path(f"/proc/{pid}/status").read_text()
+    except OSError:
+        return False
+
 
 def finish(process, seconds=30):
     """Any process that outlived the run would keep its standard error open until this timed out."""
@@ -59,6 +74,12 @@ def finish(process, seconds=30):
     finally:
         process.kill()
     return subprocess.CompletedProcess(process.args, process.returncode, stdout, stderr)
+
+
+def counts(report):
+    """How many of m were offered, delivered, overwritten, refused and left waiting."""
+    [row] = [line.split() for line in report.splitlines() if line.startswith("m ")]
+    return [int(count) for count in row[2:7]]
 
 
 def eventually(holds, seconds=10):

@@ -124,49 +124,13 @@ wait
 END
 expect_exit 0 --for 20s
 
-controller "a helper that's left behind ends with the run" <<'END'
-setsid sleep 60 &
-echo $$ $! > pids
+controller "a slow reader of the report doesn't count against a controller" <<'END'
 while read -r verb time _; do
   if [ "$verb" = tick ]; then echo 'offer m'; echo "done $time"; fi
 done
 END
-expect_exit 0 --for 5ms
-expect_none_left
-
-title="a slow reader of the report doesn't count against a controller"
 "$PROGRAM" rig/bus.json --for 2s --trace --timeout 2s 2> err | { sleep 4; cat; } > out
 expect_text out '^0 deadlines missed in 2000.000 ms'
-
-title="a reader that goes away ends the run"
-"$PROGRAM" rig/bus.json --for 1h --trace 2> err | head -n 1 > out
-expect_none_left
-
-controller "a last offer that's still in a logging helper is counted" <<'END'
-mkfifo logged
-while read -r line; do sleep 0.1; echo "$line" | tee -a log; done < logged &
-exec > logged
-echo 'done 0'
-cat > /dev/null
-echo 'offer m'
-END
-expect_exit 0 --for 1ms
-expect_text out '^m  *1  *1  *0  *0  *0  *1 '
-
-for signal in TERM KILL; do
-  controller "a stubborn controller and its helper don't outlive SIG$signal" <<'END'
-trap '' TERM
-setsid sleep 60 &
-echo $$ $! > pids
-wait
-END
-  "$PROGRAM" rig/bus.json --for 1s --timeout 60s > out 2> err &
-  eventually test -s rig/pids
-  kill -$signal $!
-  if wait $!; then die "the run succeeded"; fi
-  expect_none_left
-  if [ $signal = TERM ]; then expect_text err 'interrupted'; fi
-done
 
 controller "a controller doesn't outlive a later one's failure to start" <<'END'
 trap '' TERM
