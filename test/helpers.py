@@ -21,6 +21,10 @@ ENDINGS = {
     "exit 7": "exited with code 7",
     "kill -KILL $$": "was killed by signal 9",
 }
+SILENCE = ", and what it left running didn't respond in time (see --timeout)"
+
+# The news of this first answer is more than a pipe holds.
+FILL_INPUT = "yes 'offer m' | head -n 50000; echo done 0;"
 
 # Bash functions for a controller that also offers after `stop`, and for a slow filter.
 FUNCTIONS = """
@@ -46,8 +50,8 @@ def run_in_bash(script, timeout="10s"):
     return run(["bash", "-c", FUNCTIONS + script], timeout, length="2ms")
 
 
-def expect_fault(result, fault):
-    assert result.returncode == 3 and result.stderr.endswith(f": ecu {fault}\n"), result
+def expect_fault(result, fault, at=""):
+    assert result.returncode == 3 and result.stderr.endswith(f"{at}: ecu {fault}\n"), result
 
 
 def shell(script, *arguments):
@@ -74,7 +78,7 @@ def check_exit_in_tick(helper, ending, timeout):
     may_answer = ending == "exit 0" and helper and "/dev/null" not in helper
     if may_answer and timeout == "60s":
         timeout = "3s"
-    slow = ", and what it left running didn't respond in time (see --timeout)" if may_answer else ""
+    slow = SILENCE if may_answer else ""
     expect_fault(run(shell(f"read -r _; {helper} {ending}"), timeout), ENDINGS[ending] + slow)
 
 
@@ -99,6 +103,39 @@ def check_killed_before_reading_stop():
     script = f"echo done 0; echo done 1000; {answers}; sleep 60"
     result = run(["setsid", "sh", "-c", script])
     assert result.returncode == 0 and "killed," in result.stderr, result.stderr
+
+
+def check_slow_to_start():
+    """What was launched may take longer than a helper's second, and its own exit isn't seen."""
+    result = run(shell('{ sleep 2; sh -c "$0"; exit 7; } <&3 & exit 0', ECU))
+    assert (result.returncode, result.stdout, result.stderr) == (0, bare.stdout, ""), result
+
+
+def check_failed_launcher_fails_at_stop():
+    result = run(shell('sh -c "$0" <&3 & exit 7', ECU))
+    assert result.stdout == bare.stdout, result
+    expect_fault(result, "exited with code 7", at="3.000 ms")
+
+
+def check_silent_after_one_tick():
+    result = run(shell("read -r _; echo 'done 0'; read -r _; sleep 20 & exit 0"), timeout="2s")
+    assert counts(result.stdout) == [0, 0, 0, 0, 0] and " in 1.000 ms." in result.stdout, result
+    expect_fault(result, ENDINGS["exit 0"] + SILENCE, at="1.000 ms")
+
+
+def check_failed_launcher_of_replay():
+    """A tick that was answered counts, though the helper is killed with its news unread."""
+    answers = f"{FILL_INPUT} printf 'done 1000\\ndone 2000\\n'; sleep 60"
+    result = run(shell(f"{{ {answers}; }} <&3 & exit 7"))
+    assert "killed," in result.stderr, result.stderr
+    expect_fault(result, "exited with code 7", at="2.000 ms")
+
+
+def check_cut_line_with_news_unread(last_steps):
+    """Its exit is judged first, whether that waits for the rest of the news or leaves it unread."""
+    result = run(shell(f"{FILL_INPUT} sleep 0.3; printf 'offer m 0'; exec >&-; {last_steps}"))
+    fault = 'wrote "offer m 0", but a payload has to be pairs of hex digits'
+    expect_fault(result, fault, at="1.000 ms")
 
 
 def check_wrapped(wrapper, each_filter):
@@ -167,6 +204,11 @@ kinds = [
     (check_exit_at_stop, HELPERS, ENDINGS),
     (check_killed_after_stop, ["", "off", "offer m 0", "done 30"]),
     (check_killed_before_reading_stop,),
+    (check_slow_to_start,),
+    (check_failed_launcher_fails_at_stop,),
+    (check_silent_after_one_tick,),
+    (check_failed_launcher_of_replay,),
+    (check_cut_line_with_news_unread, ["grep -q '^tick 1000'", "sleep 60 <&3 &"]),
     (check_wrapped, WRAPPERS, FILTERS),
     (check_idle_helper,),
     (check_last_offer_in_logger,),
