@@ -7,7 +7,7 @@ import tasks
 import ./bus { Request }
 import ./network { ControllerId, Name, Network }
 import ./procfs
-import ./protocol { Line, Mistake, Vocabulary }
+import ./protocol { Line, Mistake, Prompt, Vocabulary }
 
 // What's tolerated at each tick before a controller counts as stuck. Going over a limit ends the
 // run. It never skips the controller, since the computer's load would then decide who wins.
@@ -118,66 +118,49 @@ pub fn Child.start(
 
 pub fn Child.tell(edit self, lines: Str) { @news.add(lines) }
 
-// Sends the news and the tick, and returns the controller's requests in the order it made them.
-pub fn Child.tick(edit self, now: Int) -> List<Request> {
-  // A tick is only answered by a `done`, and no request before that is dropped, repeated or moved.
+// Sends the news and the prompt, and returns the controller's requests in the order it made them.
+// After `stop` its input is closed, and it has to exit cleanly.
+pub fn Child.ask(edit self, prompt: Prompt, now: Int) -> List<Request> {
+  // No request is dropped, repeated or moved, and a tick is only answered by a `done`.
   claim if succeeds { @wrote(result, old @lines_read.size, now) }
-  claim if succeeds { @lines_read.size == old @lines_read.size + result.size + 1 }
+  claim if succeeds and prompt is :tick {
+    @lines_read.size == old @lines_read.size + result.size + 1
+  }
+
   claim @latest_answer == if succeeds { result } else { old @latest_answer }
 
   // All of the news is sent, just once.
   claim before send(to, text) {
-    to == old @input and text.bytes == (old @news).bytes + "tick {now}\n".bytes
+    line = if prompt is :tick { "tick {now}\n".bytes } else { "stop {now}\n".bytes }
+    to == old @input and text.bytes == (old @news).bytes + line
   }
 
   claim if succeeds {
     send.calls.size == 1 and send returned true and @news.is_empty()
   }
 
-  prompt = replace(edit @news, "") + protocol.tick_line(now)
+  text = replace(edit @news, "") + prompt.line(now)
   input = @input
-  requests = @watchdog().watch(@patience.timeout, is_last: false, () => {
+  is_last = prompt is :stop
+  timeout = if is_last { @patience.timeout + grace } else { @patience.timeout }
+  requests = @watchdog().watch(timeout, is_last, () => {
     // Writing first could deadlock with a controller that offers as it reads, once both pipes fill.
-    (answer, is_sent) = tasks.all(() => @read_answer(now), () => send(input, prompt))
-    if not answer.has_done_line { fail @ending() }
-    if not is_sent { fail Fault.unread_input }
-    answer.requests
-  })
-
-  @latest_answer = proof_only(requests)
-  requests
-}
-
-// Sends the last news and closes the input, and fails unless the controller then exits cleanly.
-// A controller may react to that news before it sees `stop`, so this can return requests too.
-pub fn Child.finish(edit self, now: Int) -> List<Request> {
-  claim if succeeds { @wrote(result, old @lines_read.size, now) }
-  claim @latest_answer == if succeeds { result } else { old @latest_answer }
-
-  // All of the news is sent, just once.
-  claim before send(to, text) {
-    to == old @input and text.bytes == (old @news).bytes + "stop {now}\n".bytes
-  }
-
-  claim if succeeds {
-    send.calls.size == 1 and send returned true and @news.is_empty()
-  }
-
-  prompt = replace(edit @news, "") + protocol.stop_line(now)
-  input = @input
-  requests = @watchdog().watch(@patience.timeout + grace, is_last: true, () => {
     (answer, is_sent) = tasks.all(
       () => @read_answer(now),
       () => {
-        was_sent = send(input, prompt)
-        Net.close(input)
+        was_sent = send(input, text)
+        if is_last { Net.close(input) }
         was_sent
       },
     )
 
+    if not is_last and not answer.has_done_line { fail @ending() }
     if not is_sent { fail Fault.unread_input }
-    if answer.has_done_line and @next_line() { fail Fault.wrote_after_stop }
-    @check_clean_exit()
+    if is_last {
+      if answer.has_done_line and @next_line() { fail Fault.wrote_after_stop }
+      @check_clean_exit()
+    }
+
     answer.requests
   })
 

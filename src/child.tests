@@ -20,18 +20,18 @@ test "a controller gets its news with each tick, and may answer in pieces" {
     :read_to_end,
   ])
   child.tell("first\n")
-  expect child.tick(0) == [
+  expect child.ask(:tick, 0) == [
     :offer(Offer { message: block, payload: [1] }),
     :offer(Offer { message: speed, payload: [] }),
   ]
   child.tell("last\n")
-  expect child.finish(1000).is_empty()
+  expect child.ask(:stop, 1000).is_empty()
   expect Exec.stdin_of(0) == "first\ntick 0\nlast\nstop 1000\n"
 }
 
 fn fault_at_tick(steps: List<ScriptStep>, code: Int = 0) -> Fault? {
   var child = rear(steps, code)
-  _ = child.tick(0) catch fault { return fault }
+  _ = child.ask(:tick, 0) catch fault { return fault }
   none
 }
 
@@ -44,21 +44,21 @@ test "a controller that doesn't answer properly is at fault" {
   expect fault_at_tick([:stdout("offer speed\n".repeat(3)), :read_to_end]) == :too_many_offers
 }
 
-fn fault_at_finish(steps: List<ScriptStep>, code: Int = 0) -> Fault? {
+fn fault_at_stop(steps: List<ScriptStep>, code: Int = 0) -> Fault? {
   var child = rear([ScriptStep.stdout("done 0\n")] + steps, code)
-  _ = child.tick(0)
-  _ = child.finish(1000) catch fault { return fault }
+  _ = child.ask(:tick, 0)
+  _ = child.ask(:stop, 1000) catch fault { return fault }
   none
 }
 
 test "a controller has to end quietly, promptly and with 0" {
-  expect fault_at_finish([]) is none
-  expect fault_at_finish([:read_to_end, :stdout("done 1000\n")]) is none
-  expect fault_at_finish([:stdout("done 1000\noffer speed\n"), :read_to_end]) == :wrote_after_stop
-  expect fault_at_finish([:read_to_end], code: 1) == :exited(1)
-  expect fault_at_finish([:read_to_end, :sleep(10.9s)]) is none
-  expect fault_at_finish([:read_to_end, :sleep(11.1s)]) == :no_answer
-  expect fault_at_finish([:read_to_end, :sleep(1h)]) == :no_answer
+  expect fault_at_stop([]) is none
+  expect fault_at_stop([:read_to_end, :stdout("done 1000\n")]) is none
+  expect fault_at_stop([:stdout("done 1000\noffer speed\n"), :read_to_end]) == :wrote_after_stop
+  expect fault_at_stop([:read_to_end], code: 1) == :exited(1)
+  expect fault_at_stop([:read_to_end, :sleep(10.9s)]) is none
+  expect fault_at_stop([:read_to_end, :sleep(11.1s)]) == :no_answer
+  expect fault_at_stop([:read_to_end, :sleep(1h)]) == :no_answer
 }
 
 test "a program that can't be run is named" {
@@ -77,9 +77,10 @@ test "a line may be 1,024 bytes longer than the longest name and payload" {
   Exec.register("rear", Script { steps: [:stdout("{line}done 0\n"), :read_to_end] })
   var child = Child.start(network, 1, ".", Patience { timeout: 10s, max_offers: 1 })
   if extra == 1024 {
-    expect child.tick(0) == [:offer(Offer { message: speed, payload: List.filled(3000, u8(0xab)) })]
+    expect child.ask(:tick, 0)
+      == [:offer(Offer { message: speed, payload: List.filled(3000, u8(0xab)) })]
   } else {
-    expect child.tick(0) fails :long_line
+    expect child.ask(:tick, 0) fails :long_line
   }
 }
 
@@ -95,21 +96,21 @@ test "whether a line is too long doesn't depend on how it arrives" {
 
 test "a last offer that has no newline isn't lost" {
   var child = rear([:stdout("done 0\n"), :read_to_end, :stdout("offer speed 07")])
-  _ = child.tick(0)
-  expect child.finish(1000) == [:offer(Offer { message: speed, payload: [7] })]
+  _ = child.ask(:tick, 0)
+  expect child.ask(:stop, 1000) == [:offer(Offer { message: speed, payload: [7] })]
 }
 
 test "a controller that fails is reported by how it ended, wherever its output was cut off" {
   is_at_stop = each(false, true)
   answer = "offer block 0102\r\noffer speed\ndone {if is_at_stop { 1000 } else { 0 }}"
   steps: List<ScriptStep> = [:stdout(answer[..each(0..answer.size)])]
-  fault = if is_at_stop { fault_at_finish(steps, code: 7) } else { fault_at_tick(steps, code: 7) }
+  fault = if is_at_stop { fault_at_stop(steps, code: 7) } else { fault_at_tick(steps, code: 7) }
   expect fault == :exited(7)
 }
 
 test "a bad line that no failure cut off is still named" {
   expect fault_at_tick([:stdout("oops\n")], code: 7) == :bad_line("oops", :unknown_line)
-  expect fault_at_finish([:stdout("oops")]) == :bad_line("oops", :unknown_line)
+  expect fault_at_stop([:stdout("oops")]) == :bad_line("oops", :unknown_line)
 }
 
 test "when time runs out, the fault is the thing that the controller left undone" {
@@ -122,10 +123,10 @@ test "when time runs out, the fault is the thing that the controller left undone
   if answers { steps.push(:stdout("done 1000\n")) }
   if reads { steps.push(:read_to_end) }
   var child = rear(steps + [ScriptStep.sleep(1h)])
-  _ = child.tick(0)
+  _ = child.ask(:tick, 0)
   child.tell("news\n".repeat(news_lines))
   var complaint: Text? = none
-  _ = (if is_at_stop { child.finish(1000) } else { child.tick(1000) }) catch fault {
+  _ = child.ask(if is_at_stop { :stop } else { :tick }, 1000) catch fault {
     complaint = fault.describe()
   }
 

@@ -56,8 +56,11 @@ fn Vocabulary.offer(self, name: Str, hex: Str) -> Offer {
   Offer { message: allowed.id, payload }
 }
 
-pub fn tick_line(now: Int) -> Text { "tick {now}\n" }
-pub fn stop_line(now: Int) -> Text { "stop {now}\n" }
+// What a controller has to answer. It may react to its last news before it sees `stop`, so that
+// answer can have requests too.
+pub type Prompt = tick | stop
+
+pub fn Prompt.line(self, now: Int) -> Text { "{@name} {now}\n" }
 
 // All that one controller has to hear of an event.
 pub spec fn news_for(controller: Int, network: Network, event: Event) -> [u8] {

@@ -164,8 +164,8 @@ fn Simulation.tick(edit self, end: Int) -> List<Event> {
   // - That `ask_all` asks each one once, keeps their order and misses no fault is only tested.
   claim ask_all.calls.size == 1
   claim before ask_all(nodes, _) { identical(nodes, old @nodes) }
-  claim before Child.tick(_, at) { at == old @bus.meter.now }
-  claim if succeeds { Child.tick.calls.size == @nodes.size }
+  claim before Child.ask(_, prompt, at) { prompt is :tick and at == old @bus.meter.now }
+  claim if succeeds { Child.ask.calls.size == @nodes.size }
   claim if succeeds {
     any ask_all(asked, _) returned _ {
       are_answers(answers_in(result, @network), asked, old @bus.meter.now)
@@ -179,7 +179,7 @@ fn Simulation.tick(edit self, end: Int) -> List<Event> {
   }
 
   now = @bus.meter.now
-  ask_all(edit @nodes, (edit node) => node.requests = node.child.tick(now))
+  ask_all(edit @nodes, (edit node) => node.requests = node.child.ask(:tick, now))
 
   @next_tick = now + @tick_length()
   var events = take_tick_offers(edit @bus, edit @stand_ins, @nodes, @network)
@@ -313,14 +313,14 @@ pub fn Simulation.finish(edit self) -> List<Event> {
   // As in a tick, the bus gets every request and no others.
   claim ask_all.calls.size == 1
   claim before ask_all(nodes, _) { identical(nodes, old @nodes) }
-  claim before Child.finish(_, at) { at == old @bus.meter.now }
-  claim if succeeds { Child.finish.calls.size == @nodes.size }
+  claim before Child.ask(_, prompt, at) { prompt is :stop and at == old @bus.meter.now }
+  claim if succeeds { Child.ask.calls.size == @nodes.size }
   claim if succeeds {
     any ask_all(asked, _) returned _ { are_answers(result, asked, @bus.meter.now) }
   }
 
   now = @bus.meter.now
-  ask_all(edit @nodes, (edit node) => node.requests = node.child.finish(now))
+  ask_all(edit @nodes, (edit node) => node.requests = node.child.ask(:stop, now))
   @take_last_offers()
 }
 
