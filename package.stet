@@ -6,4 +6,4 @@ limits src/main.stet
   may read anything
   // The bus file names the controllers, which can be any programs.
   may run anything
-  only src/child, src/error_output may use programs
+  only src/error_output, src/process may use programs

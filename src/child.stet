@@ -1,54 +1,17 @@
 // One controller's process, and the pipes to it.
 import exec
-import io
 import net
 import streams
 import tasks
 import ./bus { Request }
-import ./network { ControllerId, Name, Network }
-import ./procfs
-import ./protocol { Line, Mistake, Prompt, Vocabulary }
+import ./faults { Fault }
+import ./network { ControllerId, Network }
+import ./process { Probe, Process, grace }
+import ./protocol { Line, Prompt, Vocabulary }
 
 // What's tolerated at each tick before a controller counts as stuck. Going over a limit ends the
 // run. It never skips the controller, since the computer's load would then decide who wins.
 pub data Patience { timeout: Duration, max_offers: Int }
-
-pub type Fault =
-  | cannot_start(Text)
-  | bad_line(Text, Mistake)
-  | long_line
-  | too_many_offers
-  | no_answer
-  | no_answer_after_exit
-  | unread_input
-  | used_terminal
-  | hung_up
-  | wrote_after_stop
-  | exited(Int)
-  | killed(Int)
-
-pub fn Fault.describe(self) -> Text {
-  match self {
-    :cannot_start(reason) => "couldn't start: {reason}"
-    :bad_line(line, mistake) => "wrote \"{line}\", but {mistake.text}"
-    :long_line => "wrote a line that's too long to be an offer"
-    :too_many_offers => "made too many offers in one tick (see --max-offers)"
-    :no_answer => "didn't respond in time (see --timeout)"
-    :no_answer_after_exit =>
-      "exited with code 0, and what it left running didn't respond in time (see --timeout)"
-    :unread_input => "didn't read its input"
-    :used_terminal =>
-      "tried to use the terminal, which only pretendbus may (run a debugger in another one)"
-    :hung_up => "closed its output but didn't exit"
-    :wrote_after_stop => "wrote more after its last `done`"
-    :exited(code) => "exited with code {code}"
-    :killed(signal) => "was killed by signal {signal}"
-  }
-}
-
-// How long a controller has to clean up, between SIGTERM and SIGKILL. Its helpers have as long
-// once it's over, since its last offers may still be passing through them.
-pub const grace = 1s
 
 // A line of a controller's output, as the proofs remember it.
 type RawLine { bytes: List<u8> }
@@ -59,8 +22,7 @@ fn RawLine.meaning(self, vocabulary: Vocabulary, now: Int) -> Line? {
 
 // A controller's command, with all the processes that it starts.
 pub type Child {
-  name: Name,
-  process: exec.Child,
+  process: Process,
   input: net.ConnId,
   output: net.ConnId,
   lines: streams.LineReader,
@@ -93,27 +55,13 @@ pub fn Child.start(
   patience: Patience,
   errors: exec.Stdio = :inherit,
 ) -> Child {
-  options = exec.Start {
-    input: :pipe,
-    output: :pipe,
-    error: errors,
-    folder,
-    // What the command leaves running carries on, until the Watchdog ends it.
-    group: :tree(forever),
-  }
-
-  command = network.controllers[id].command else panic("a stand-in is never started")
-  process = match exec.start(exec.any_program(command[0], command[1..]), options) {
-    :started(started) => started
-    :not_runnable => fail Fault.cannot_start("{command[0]}: not a program")
-    :failed(cause) => fail Fault.cannot_start("{command[0]}: {cause}")
-  }
-
-  input = Exec.stream(process, :input) else panic("the input is a pipe")
-  output = Exec.stream(process, :output) else panic("the output is a pipe")
+  controller = network.controllers[id]
+  command = controller.command else panic("a stand-in is never started")
+  process = Process.start(controller.name, command, folder, errors)
+  (input, output) = (process.input, process.output)
   vocabulary = Vocabulary(network, id)
   lines = streams.LineReader.new_fail_fast(vocabulary.max_line_bytes)
-  Child { name: network.controllers[id].name, process, input, output, lines, vocabulary, patience }
+  Child { process, input, output, lines, vocabulary, patience }
 }
 
 pub fn Child.tell(edit self, lines: Str) { @news.add(lines) }
@@ -168,13 +116,13 @@ pub fn Child.ask(edit self, prompt: Prompt, now: Int) -> List<Request> {
   requests
 }
 
-pub fn Child.terminate(self) { _ = exec.stop(@process, :term, grace) }
+pub fn Child.terminate(self) { @process.terminate() }
 
 // Looks after a controller's processes during an exchange.
-data Watchdog { process: exec.ChildId, input: net.ConnId, output: net.ConnId }
+data Watchdog { probe: Probe, input: net.ConnId, output: net.ConnId }
 
 fn Child.watchdog(self) -> Watchdog {
-  Watchdog { process: @process.id(), input: @input, output: @output }
+  Watchdog { probe: @process.probe(), input: @input, output: @output }
 }
 
 const min_steps = 20
@@ -193,7 +141,7 @@ inline fn Watchdog.watch(
     exchange,
     (edit found) => found = @count_down(timeout, is_last),
   ) catch fault {
-    has_exited = fault is :no_answer and procfs.progress(Exec.pid(@process)) is :succeeded
+    has_exited = fault is :no_answer and @probe.progress() is :succeeded
     fail finding else if has_exited { Fault.no_answer_after_exit } else { fault }
   }
 
@@ -210,7 +158,7 @@ fn Watchdog.count_down(self, timeout: Duration, is_last: Bool) -> Fault? {
   for steps_left in reverse 0..steps {
     if tasks.sleep(step_began + step - Clock.monotonic()) is not :woke { break }
     step_began = Clock.monotonic()
-    if @is_stopped_by_terminal() { return :used_terminal }
+    if @probe.is_stopped_by_terminal() { return :used_terminal }
     if not @is_over(is_last) { continue }
     if time_over >= grace or steps_left == 0 {
       @kill_helpers()
@@ -223,31 +171,10 @@ fn Watchdog.count_down(self, timeout: Duration, is_last: Bool) -> Fault? {
   none
 }
 
-fn Watchdog.is_stopped_by_terminal(self) -> Bool {
-  pid = Exec.pid(@process)
-  if procfs.progress(pid) is :stopped and @take_stop_signal() is some(signal) {
-    return procfs.is_terminal_signal(signal)
-  }
-
-  procfs.has_helper_stopped_by_terminal(pid)
-}
-
-// Calls `Exec.wait` only when it has a stop to report, since an exit is for `Child.ending` to take.
-fn Watchdog.take_stop_signal(self) -> Int? {
-  tasks.limit_waits(1ms, () => {
-    has_news = Exec.wait_for_any([:child(@process)]) is :ready(_)
-    if has_news and not Exec.has_ended(@process) and Exec.wait(@process) is :stopped(signal) {
-      signal
-    } else {
-      none
-    }
-  })
-}
-
 // A command that exits with 0 may be a launcher, so its helpers carry on while they can still
 // answer.
 fn Watchdog.is_over(self, is_last: Bool) -> Bool {
-  match procfs.progress(Exec.pid(@process)) {
+  match @probe.progress() {
     :running | :stopped => false
     :succeeded => is_last or not Net.is_open(@output)
     :failed => true
@@ -258,7 +185,7 @@ fn Watchdog.is_over(self, is_last: Bool) -> Bool {
 fn Watchdog.kill_helpers(self) {
   Net.close(@input)
   Net.close(@output)
-  _ = Exec.signal(@process, :kill, group: true)
+  @probe.kill_helpers()
   _ = tasks.sleep(forever)
 }
 
@@ -317,16 +244,9 @@ fn Child.check_clean_exit(self) {
 // Waits for a controller whose output has ended.
 fn Child.ending(self) -> Fault {
   Net.close(@output)  // The Watchdog sees this, and knows that no helper is going to answer.
-  if exec.wait_and_kill_leftovers(@process) == true {
-    io.print_error(
-      "pretendbus: what {@name} left running was killed, and may have had more to write"
-    )
-  }
-
-  match exec.wait_for_end(@process) {
-    :exited(code) => :exited(code)
-    :killed(signal) => :killed(signal)
-    :timed_out => :hung_up
-    :gone => panic("nothing is asked of a controller after its end")
+  match @process.wait() {
+    some(:exited(code)) => :exited(code)
+    some(:killed(signal)) => :killed(signal)
+    none => :hung_up
   }
 }

@@ -5,11 +5,12 @@ import io
 import sockets
 import system
 import tasks
-import ./child { Patience, grace }
+import ./child { Patience }
 import ./error_output { with_error_output }
 import ./findings { Detail, Findings }
 import ./network { Network, max_time, parse }
 import ./printer { OutputLost, Printer }
+import ./process { grace }
 import ./report
 import ./simulation { ControllerFailed, Simulation }
 import ./summary

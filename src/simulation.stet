@@ -3,7 +3,8 @@
 import exec
 import tasks
 import ./bus { Bus, Event, Request }
-import ./child { Child, Fault, Patience }
+import ./child { Child, Patience }
+import ./faults { Fault }
 import ./network { Controller, ControllerId, Name, Network, max_time }
 import ./protocol
 import ./stand_ins { StandIns, answers_in, are_recorded, keeps_schedules }
