@@ -1,6 +1,7 @@
 import exec { FakeExec, FakeStreams, Script, ScriptStep, Scripts }
 import system { FakeDisk }
 import ./bus { Offer }
+import ./faults { Fault }
 import ./samples { block, speed }
 
 with Exec, Scripts = FakeExec.new(), Net = FakeStreams.new()

@@ -1,5 +1,5 @@
-// The ways in which a controller can fail the run.
-import ./protocol { Mistake }
+// The ways in which a controller can fail the run, and which of them an exchange comes to.
+import ./protocol { Mistake, Prompt }
 
 pub type Fault =
   | cannot_start(Text)
@@ -34,5 +34,60 @@ pub fn Fault.describe(self) -> Text {
   }
 }
 
+// How far the exchange of lines got.
+pub type Reply =
+  | done             // It answered a tick, and all of its news was sent.
+  | ended            // Its output ended, as it should after `stop`.
+  | cut_line(Fault)  // Its output ended in part of a line, which may be the work of a crash.
+  | mistake(Fault)   // It wrote something that's a fault, however it ends.
+  | unread           // It answered, but the exchange was canceled before its news was sent.
+  | silent           // The exchange was canceled while its next line was awaited.
+
+// Why the watchdog canceled an exchange.
+pub type Alarm =
+  | out_of_time
+  | out_of_time_after_exit  // The command has exited with 0, and what it left might have answered.
+  | stopped_by_terminal
+  | helpers_overdue  // The controller is over, and what it left running has had its time.
+
 // How a controller's command ended.
 pub type Exit = exited(Int) | killed(Int)
+
+// Whether it can't be judged until the command's exit is known.
+pub fn Reply.needs_exit(self) -> Bool { self is :ended | :cut_line(_) }
+
+// Killing a controller's helpers ends its output, and leaves nobody to read its news. A tick that
+// they had answered still counts.
+pub fn Reply.after_kill(self, prompt: Prompt) -> Reply {
+  match self {
+    :unread => if prompt is :tick { :done } else { :ended }
+    :silent => :ended
+    :done | :ended | :cut_line(_) | :mistake(_) => self
+  }
+}
+
+// `exit` is none if it wasn't needed, or didn't come in time.
+pub fn judge(prompt: Prompt, reply: Reply, alarm: Alarm?, exit: Exit?) -> Fault? {
+  if alarm is some(:stopped_by_terminal) { return :used_terminal }
+  match reply {
+    :done => none
+    :ended => unclean(exit) else if prompt is :tick { Fault.exited(0) } else { none }
+    :cut_line(fault) => unclean(exit) else fault
+    :mistake(fault) => fault
+    :unread => :unread_input
+    :silent => if alarm is some(:out_of_time_after_exit) {
+      :no_answer_after_exit
+    } else {
+      :no_answer
+    }
+  }
+}
+
+fn unclean(exit: Exit?) -> Fault? {
+  match exit {
+    some(:exited(0)) => none
+    some(:exited(code)) => :exited(code)
+    some(:killed(signal)) => :killed(signal)
+    none => :hung_up
+  }
+}

@@ -60,14 +60,14 @@ pub fn Process.wait(self) -> Exit? {
   }
 }
 
+pub fn Process.kill_helpers(self) { _ = Exec.signal(@tree, :kill, group: true) }
+
 pub fn Process.terminate(self) { _ = exec.stop(@tree, :term, grace) }
 
 // Lets another task see what the processes are doing.
 pub type Probe { tree: exec.ChildId }
 
 pub fn Process.probe(self) -> Probe { Probe { tree: @tree.id() } }
-
-pub fn Probe.kill_helpers(self) { _ = Exec.signal(@tree, :kill, group: true) }
 
 // How far the command itself has got.
 pub fn Probe.progress(self) -> Progress { procfs.progress(Exec.pid(@tree)) }
