@@ -32,7 +32,7 @@ pub type Bus {
   pub readonly outboxes: List<Outbox>,  // and an outbox for each message.
   pub readonly meter: Meter,            // This is shown all of the wire's traffic.
   wire: Transmission? = none,
-  withdrawals: Int = 0,  // How many there have been since the last delivery.
+  needs_settling: Bool = false,  // Whether an offer was withdrawn since the last delivery.
   pub readonly history: ProofOnly<List<Event>> = proof_only([]),  // Every event so far.
 }
   // No controller holds more offers than it has mailboxes.
@@ -350,7 +350,7 @@ pub fn Bus.withdraw(edit self, message: MessageId) -> Event uses nothing {
   var event = Event { at: @meter.now, message, kind: :nothing_to_withdraw, payload: [] }
   if @outboxes[message].withdraw(@meter, @senders[sender].meter) is some(payload) {
     @senders[sender].held -= 1
-    @withdrawals += 1
+    @needs_settling = true
     event.kind = :withdrawn
     event.payload = payload
   }
@@ -601,8 +601,8 @@ fn Bus.finish(edit self, current: Transmission) -> Event {
   require @wire == current
 
   advance_meters(edit @meter, edit @senders, current.ends, current)
-  if @withdrawals > 0 { close_frame(edit @outboxes, @senders, current, @withdrawals) }
-  @withdrawals = 0
+  if @needs_settling { settle_outboxes(edit @outboxes, @senders) }
+  @needs_settling = false
   @wire = none
   @senders[@outboxes[current.message].message.sender].held -= 1
   (payload, delay) = @outboxes[current.message].finish_sending(@meter)
@@ -611,12 +611,11 @@ fn Bus.finish(edit self, current: Transmission) -> Event {
   event
 }
 
-fn close_frame(edit outboxes: [Outbox], senders: [Sender], frame: Transmission, withdrawals: Int) {
+// This changes only how frames are counted. The comment on Wait says why it's needed.
+fn settle_outboxes(edit outboxes: [Outbox], senders: [Sender]) {
   claim every id, outbox in outboxes {
     outbox.has_same_waits((old outboxes)[id], senders.get(outbox.message.sender)?.meter)
   }
 
-  for edit outbox in outboxes {
-    outbox.close_frame(frame, withdrawals, senders[outbox.message.sender].meter)
-  }
+  for edit outbox in outboxes { outbox.settle_waits(senders[outbox.message.sender].meter) }
 }

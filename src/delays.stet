@@ -17,13 +17,24 @@ pub data Losses {
 // over its wait. Otherwise a starved message that's offered often would look prompt.
 //
 // While it has a mailbox, it reads the wire's meter. Otherwise it reads its sender's, which is
-// shown traffic only while all of the sender's mailboxes are full.
+// shown traffic only while all of the sender's mailboxes are full. It keeps its first reading of
+// that meter, and its traffic is what the meter has added since, and what it had read before.
+//
+// A frame counts once in a wait, if any part of it is blamed. A meter counts a frame when it's
+// first shown it, so the readings are right about every frame but the one that was on the wire at
+// `start`. Three steps put that one right:
+// 1. `miscount` says how the readings are off, supposing that the meter is shown more of it.
+// 2. `saw_more` says whether it was. It always is, unless a withdrawal frees a mailbox and so hides
+//    the rest of the frame from a sender's meter. A later frame of that message would then pass for
+//    the rest. So when a frame with a withdrawal in it ends, the bus has `settle` keep the answer.
+// 3. `traffic` makes the correction.
 pub type Wait {
   pub readonly since: Int,
   pub losses: Losses = Losses {},
   start: Meter,                        // Its first reading of the meter that it reads now.
   before_start: Traffic? = none,       // What it had read until then, on either meter.
   last_counted: Transmission? = none,  // The last frame in that.
+  settled_saw_more: Bool? = none,      // See step 2.
 }
   claim @start.now == @since + (if @before_start is some(part) { part.total() } else { 0 })
 
@@ -58,12 +69,7 @@ pub fn Wait.change_meter(edit self, from: Meter, to: Meter) {
   if @start != from { @before_start = @traffic(from) }
   if from.has_seen_traffic(@start) { @last_counted = from.latest }
   @start = to
-}
-
-// A withdrawal can hide the rest of a frame from a sender's meter. If this wait began to read that
-// during the frame, it has to find out whether it did, before any later frame is added in.
-pub fn Wait.close_frame(edit self, frame: Transmission, meter: Meter) {
-  if @start.latest == frame or @last_counted == frame { @change_meter(from: meter, to: meter) }
+  @settled_saw_more = none
 }
 
 pub fn Wait.measure(self, meter: Meter, deadline: Span, is_delivered: Bool) -> Delay {
@@ -93,11 +99,37 @@ pub fn Wait.measure(self, meter: Meter, deadline: Span, is_delivered: Bool) -> D
 fn Wait.traffic(self, meter: Meter) -> Traffic {
   var traffic = meter.traffic_since(@start)
   if @before_start is some(part) { traffic.add(part) }
-
-  // A frame that's blamed both before and after `start` counts once.
-  if @last_counted is some(frame) and meter.has_seen_more(frame, @start) {
-    traffic.shares[frame.message].frames -= 1
+  if @miscount() is some(miscount) and @saw_more(miscount.message, meter) {
+    traffic.shares[miscount.message].frames += miscount.correction
   }
 
   traffic
+}
+
+data Miscount { message: MessageId, correction: Int }
+
+fn Wait.miscount(self) -> Miscount? {
+  if @start.latest == @last_counted { return none }
+
+  // The meter had counted the frame and this wait hadn't, so the readings leave it out.
+  if @start.latest is some(frame) and @start.now < frame.ends {
+    return Miscount { message: frame.message, correction: 1 }
+  }
+
+  // This wait had counted the frame and the meter hadn't, so the readings count it again.
+  if @last_counted is some(frame) and @start.now < frame.ends {
+    return Miscount { message: frame.message, correction: -1 }
+  }
+
+  none
+}
+
+fn Wait.saw_more(self, message: MessageId, meter: Meter) -> Bool {
+  @settled_saw_more else meter.has_seen_message(message, @start)
+}
+
+pub fn Wait.is_settled(self) -> Bool { @settled_saw_more is not none }
+
+pub fn Wait.settle(edit self, meter: Meter) {
+  @settled_saw_more = @miscount() is some(miscount) and @saw_more(miscount.message, meter)
 }

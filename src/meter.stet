@@ -15,7 +15,7 @@ pub type Meter {
 }
   claim @now == @idle + @usage.sum(used => used.time)
 
-// One message's part of a period. A frame counts even if only some of it was in the period.
+// One message's part of a period.
 pub data Share { time: Int = 0, frames: Int = 0 }
 
 // What a period is put down to. There's a share for each message.
@@ -25,7 +25,6 @@ pub spec fn Traffic.total(self) -> Int { @unblamed + @shares.sum(share => share.
 pub spec fn Traffic.time_of(self, id: Int) -> Int { @shares.get(id)?.time else 0 }
 pub spec fn Meter.time_of(self, id: Int) -> Int { @usage.get(id)?.time else 0 }
 
-// Adds a period that has no frame in common with this one.
 pub fn Traffic.add(edit self, other: Traffic) {
   require other.shares.size == @shares.size
 
@@ -71,14 +70,11 @@ pub fn Meter.has_seen_traffic(self, earlier: Meter) -> Bool {
   @now - @idle > earlier.now - earlier.idle
 }
 
-// Whether it has been shown any of a frame since `earlier`, if that frame had begun by then.
-//
-// Totals can't tell a frame from a later one of its message. So if a reading is taken during a
-// frame, and the meter is shown no more of that one, the reading is good only until the frame ends.
-pub fn Meter.has_seen_more(self, frame: Transmission, earlier: Meter) -> Bool {
-  earlier.now < frame.ends and @usage[frame.message].time > earlier.usage[frame.message].time
+pub fn Meter.has_seen_message(self, id: MessageId, earlier: Meter) -> Bool {
+  @usage[id].time > earlier.usage[id].time
 }
 
+// This has the frames that it was first shown since `earlier`.
 pub fn Meter.traffic_since(self, earlier: Meter) -> Traffic {
   claim result.total() == @now - earlier.now
   claim every id: Int { result.time_of(id) == @time_of(id) - earlier.time_of(id) }
@@ -90,42 +86,5 @@ pub fn Meter.traffic_since(self, earlier: Meter) -> Traffic {
     shares.push(Share { time: used.time - before.time, frames: used.frames - before.frames })
   }
 
-  if earlier.latest is some(frame) and @has_seen_more(frame, earlier) {
-    shares[frame.message].frames += 1
-  }
-
   Traffic { unblamed: @idle - earlier.idle, shares }
-}
-
-test "a period has the parts of the frames at its edges" {
-  var meter = Meter(2)
-  first = Transmission { message: 0, ends: 100 }
-  meter.advance(30, first)
-  earlier = copy meter
-  meter.advance(100, first)
-  meter.advance(150, none)
-  meter.advance(160, Transmission { message: 1, ends: 200 })
-  expect meter.traffic_since(earlier) == Traffic {
-    unblamed: 50,
-    shares: [Share { time: 70, frames: 1 }, Share { time: 10, frames: 1 }],
-  }
-
-  expect meter.traffic_since(meter) == Traffic { unblamed: 0, shares: [Share {}, Share {}] }
-}
-
-test "a frame that's shown in parts counts once, in each period that has any of them" {
-  var meter = Meter(1)
-  frame = Transmission { message: 0, ends: 100 }
-  meter.advance(10, frame)
-  meter.advance(20, none)
-  between = copy meter
-  meter.advance(30, frame)
-  after = copy meter
-  meter.advance(100, none)
-  expect meter.traffic_since(Meter(1)).shares == [Share { time: 20, frames: 1 }]
-  expect meter.traffic_since(between).shares == [Share { time: 10, frames: 1 }]
-  expect meter.traffic_since(after).shares == [Share {}]
-
-  meter.advance(200, Transmission { message: 0, ends: 200 })
-  expect meter.traffic_since(between).shares == [Share { time: 110, frames: 2 }]
 }

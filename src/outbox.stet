@@ -1,6 +1,6 @@
 // The offers of one message, from when they're made until they're delivered or lost.
 import ./delays { Delay, Holder, Wait }
-import ./meter { Meter, Transmission }
+import ./meter { Meter }
 import ./network { Message }
 
 pub type Payload = List<u8>
@@ -96,6 +96,13 @@ pub fn Outbox.offer(
 
   // Whatever becomes of an offer, a clock is running for it, and none is restarted.
   claim @waiting_since() == ((old self).waiting_since() else meter.now)
+  claim @wait_starts()
+    == if result is :overwrote or old @unplaced.size > 0 {
+      (old self).wait_starts()
+    } else {
+      (old self).wait_starts() + [meter.now]
+    }
+
   claim @unplaced.size == match result {
     :accepted => max(old @unplaced.size - 1, 0)
     :overwrote => 0
@@ -171,13 +178,14 @@ pub spec fn Outbox.has_same_waits(self, earlier: Outbox, sender_meter: Meter?) -
     }
 }
 
-// Only a wait that lost or was refused a mailbox since the last delivery needs this. Those come
-// first, and there's at most one for each withdrawal since then, and one for a run of refusals.
-pub fn Outbox.close_frame(edit self, frame: Transmission, withdrawals: Int, sender_meter: Meter) {
+// Settles the waits that have lost or been refused a mailbox since this was last called. Those come
+// first, so a long backlog isn't gone through again.
+pub fn Outbox.settle_waits(edit self, sender_meter: Meter) {
   claim @has_same_waits(old self, sender_meter)
 
-  for place in 0..min(withdrawals + 1, @unplaced.size) {
-    @unplaced[place].close_frame(frame, sender_meter)
+  for place in 0..@unplaced.size {
+    if @unplaced[place].is_settled() { break }
+    @unplaced[place].settle(sender_meter)
   }
 }
 
