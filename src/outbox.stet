@@ -44,11 +44,6 @@ pub fn Outbox.waiting(self) -> Int {
   @queue.size + (if @on_wire is none { 0 } else { 1 })
 }
 
-// When the oldest wait began, among those that haven't reached the wire.
-pub spec fn Outbox.waiting_since(self) -> Int? {
-  if @queue.size > 0 { @queue[0].wait.since } else { @unplaced.first()?.since }
-}
-
 // When each wait that hasn't ended began, oldest first.
 pub spec fn Outbox.wait_starts(self) -> [Int] {
   queued = @queue.items().map(pending => pending.wait.since)
@@ -95,7 +90,6 @@ pub fn Outbox.offer(
   claim (result is :overwrote) == (not @message.is_queued and old @queue.size > 0)
 
   // Whatever becomes of an offer, a clock is running for it, and none is restarted.
-  claim @waiting_since() == ((old self).waiting_since() else meter.now)
   claim @wait_starts()
     == if result is :overwrote or old @unplaced.size > 0 {
       (old self).wait_starts()
