@@ -5,6 +5,8 @@ import ./network { ControllerId, MailboxCount, MessageId, Network, Timing }
 import ./outbox { Outbox, Payload, Room, Verdict }
 
 pub data Offer { message: MessageId, payload: Payload }
+
+// What a controller asks of the bus. Its answer to a tick is a list of these.
 pub type Request = offer(Offer) | withdraw(MessageId)
 pub data Event { at: Int, message: MessageId, kind: EventKind, payload: Payload }
 pub type EventKind = offered(Verdict) | withdrawn | nothing_to_withdraw | started | delivered(Delay)

@@ -12,7 +12,7 @@ import ./watchdog { wait_for_alarm }
 
 // What's tolerated at each tick before a controller counts as stuck. Going over a limit ends the
 // run. It never skips the controller, since the computer's load would then decide who wins.
-pub data Patience { timeout: Duration, max_offers: Int }
+pub data Patience { timeout: Duration, max_requests: Int }
 
 pub type Child {
   process: Process,
@@ -32,7 +32,7 @@ pub fn Child.start(
   controller = network.controllers[id]
   command = controller.command else panic("a stand-in is never started")
   process = Process.start(controller.name, command, folder, errors)
-  pipes = Pipes(process.input, process.output, Vocabulary(network, id), patience.max_offers)
+  pipes = Pipes(process.input, process.output, Vocabulary(network, id), patience.max_requests)
   Child { process, pipes, timeout: patience.timeout }
 }
 

@@ -10,7 +10,7 @@ with Fs, Disk, FileInfo, FileControl = FakeDisk.new()
 // Starts `rear`, which takes these steps once it has read its first tick.
 fn rear(steps: List<ScriptStep>, code: Int = 0) -> Child {
   Exec.register("rear", Script { code, steps: [ScriptStep.read_until("tick 0\n")] + steps })
-  Child.start(samples.car(), 1, ".", Patience { timeout: 10s, max_offers: 2 })
+  Child.start(samples.car(), 1, ".", Patience { timeout: 10s, max_requests: 2 })
 }
 
 test "a controller gets its news with each tick, and may answer in pieces" {
@@ -42,7 +42,7 @@ test "a controller that doesn't answer properly is at fault" {
   expect fault_at_tick([], code: 7) == :exited(7)
   expect fault_at_tick([:stdout("offer brake\n")]) == :bad_line("offer brake", :not_its_own)
   expect fault_at_tick([:stdout("x".repeat(2000)), :read_to_end]) == :long_line
-  expect fault_at_tick([:stdout("offer speed\n".repeat(3)), :read_to_end]) == :too_many_offers
+  expect fault_at_tick([:stdout("offer speed\n".repeat(3)), :read_to_end]) == :too_many_requests
 }
 
 fn fault_at_stop(steps: List<ScriptStep>, code: Int = 0) -> Fault? {
@@ -66,7 +66,7 @@ test "a program that can't be run is named" {
   Exec.register("front", Script { runnable: false })
   expect Child.start(samples.car(), 0, ".", Patience {
     timeout: 1s,
-    max_offers: 1,
+    max_requests: 1,
   }) fails :cannot_start("front: not a program")
 }
 
@@ -76,7 +76,7 @@ test "a line may be 1,024 bytes longer than the longest name and payload" {
   extra = each(1024, 1025)
   line = "offer speed {"ab".repeat(3000)}".pad_end("speed".size + 6000 + extra - 1) + "\n"
   Exec.register("rear", Script { steps: [:stdout("{line}done 0\n"), :read_to_end] })
-  var child = Child.start(network, 1, ".", Patience { timeout: 10s, max_offers: 1 })
+  var child = Child.start(network, 1, ".", Patience { timeout: 10s, max_requests: 1 })
   if extra == 1024 {
     expect child.ask(:tick, 0)
       == [:offer(Offer { message: speed, payload: List.filled(3000, u8(0xab)) })]

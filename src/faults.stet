@@ -5,7 +5,7 @@ pub type Fault =
   | cannot_start(Text)
   | bad_line(Text, Mistake)
   | long_line
-  | too_many_offers
+  | too_many_requests
   | no_answer
   | no_answer_after_exit
   | unread_input
@@ -20,7 +20,7 @@ pub fn Fault.describe(self) -> Text {
     :cannot_start(reason) => "couldn't start: {reason}"
     :bad_line(line, mistake) => "wrote \"{line}\", but {mistake.text}"
     :long_line => "wrote a line that's too long to be an offer"
-    :too_many_offers => "made too many offers in one tick (see --max-offers)"
+    :too_many_requests => "made too many offers in one tick (see --max-offers)"
     :no_answer => "didn't respond in time (see --timeout)"
     :no_answer_after_exit =>
       "exited with code 0, and what it left running didn't respond in time (see --timeout)"

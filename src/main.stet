@@ -92,7 +92,7 @@ fn run(network: Network, folder: Path, options: Options, errors: exec.Stdio) -> 
   claim after Findings.conclude(_, _) returned text { Printer.print(_, text) called }
   claim after play(_, _, _, _) failed _ { Simulation.terminate called }
 
-  patience = Patience { timeout: options.timeout, max_offers: options.max_offers }
+  patience = Patience { timeout: options.timeout, max_requests: options.max_offers }
   var simulation = Simulation.start(network, folder, patience, errors) catch e {
     return complain(:bad_setup, e.describe())
   }

@@ -124,7 +124,7 @@ fn Pipes.read_answer(edit self, now: Int) -> Answer {
 
     :request(request) = line else return Answer { requests, reply: :done }
     if requests.size == @max_requests {
-      return Answer { requests, reply: :mistake(:too_many_offers) }
+      return Answer { requests, reply: :mistake(:too_many_requests) }
     }
 
     requests.push(request)

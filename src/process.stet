@@ -8,7 +8,7 @@ import ./network { CommandLine, Name }
 import ./procfs { Progress }
 
 // How long a controller has to clean up, between SIGTERM and SIGKILL. Its helpers have as long
-// once it's over, since its last offers may still be passing through them.
+// once it's over, since its last requests may still be passing through them.
 pub const grace = 1s
 
 pub type Process {

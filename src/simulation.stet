@@ -45,12 +45,11 @@ spec fn running_ids(controllers: [Controller]) -> [Int] {
   range_list(0, controllers.size).filter(id => controllers[id].command is not none)
 }
 
-// Whether these events are the controllers' latest requests, each once, in the bus file's order and
-// then in the order that they were written.
-spec fn are_answers(events: [Event], nodes: [Node], now: Int) -> Bool {
-  are_outcomes(events, nodes.flat_map(node => node.requests), now)
-}
+// The controllers' latest requests, in the bus file's order and then in the order they were
+// written.
+spec fn requests_of(nodes: [Node]) -> [Request] { nodes.flat_map(node => node.requests) }
 
+// Whether these events are what came of these requests, one for each and in order.
 spec fn are_outcomes(events: [Event], requests: [Request], now: Int) -> Bool {
   events.size == requests.size and every at, event in events {
     event.at == now and match requests[at] {
@@ -141,7 +140,7 @@ pub fn Simulation.advance(edit self, end: Int) -> List<Event> {
   if @bus.meter.now == @next_tick { @tick(end) } else { @resume(end) }
 }
 
-// Collects one tick's offers, and runs the wire.
+// Collects one tick's requests, and runs the wire.
 fn Simulation.tick(edit self, end: Int) -> List<Event> {
   proved require @bus.meter.now < end
 
@@ -169,7 +168,7 @@ fn Simulation.tick(edit self, end: Int) -> List<Event> {
   claim if succeeds { Child.ask.calls.size == @nodes.size }
   claim if succeeds {
     any ask_all(asked, _) returned _ {
-      are_answers(answers_in(result, @network), asked, old @bus.meter.now)
+      are_outcomes(answers_in(result, @network), requests_of(asked), old @bus.meter.now)
     }
   }
 
@@ -183,7 +182,7 @@ fn Simulation.tick(edit self, end: Int) -> List<Event> {
   ask_all(edit @nodes, (edit node) => node.requests = node.child.ask(:tick, now))
 
   @next_tick = now + @tick_length()
-  var events = take_tick_offers(edit @bus, edit @stand_ins, @nodes, @network)
+  var events = take_tick_requests(edit @bus, edit @stand_ins, @nodes, @network)
   run_batch(edit @bus, edit @stand_ins, min(@next_tick, end), edit events)
   @announce(events)
   events
@@ -207,7 +206,7 @@ fn Simulation.resume(edit self, end: Int) -> List<Event> {
 }
 
 // Takes the answers and the stand-ins' offers, in the bus file's order of controllers.
-fn take_tick_offers(
+fn take_tick_requests(
   edit bus: Bus,
   edit stand_ins: StandIns,
   nodes: [Node],
@@ -217,7 +216,7 @@ fn take_tick_offers(
 
   claim stand_ins.network == network and stand_ins.have_offered(bus)
   claim bus.history == old bus.history + result and bus.meter.now == old bus.meter.now
-  claim are_answers(answers_in(result, network), nodes, bus.meter.now)
+  claim are_outcomes(answers_in(result, network), requests_of(nodes), bus.meter.now)
 
   var events = List<Event>(), turn: Size = 0
   for node in nodes {
@@ -301,7 +300,7 @@ fn Simulation.announce(edit self, events: [Event]) {
   }
 }
 
-// Tells the controllers that the run is over, and waits for them to exit. Any last offers are
+// Tells the controllers that the run is over, and waits for them to exit. Any last requests are
 // counted, though the wire has no time left for them.
 pub fn Simulation.finish(edit self) -> List<Event> {
   claim if fails { identical(@bus, old @bus) }
@@ -317,17 +316,17 @@ pub fn Simulation.finish(edit self) -> List<Event> {
   claim before Child.ask(_, prompt, at) { prompt is :stop and at == old @bus.meter.now }
   claim if succeeds { Child.ask.calls.size == @nodes.size }
   claim if succeeds {
-    any ask_all(asked, _) returned _ { are_answers(result, asked, @bus.meter.now) }
+    any ask_all(asked, _) returned _ { are_outcomes(result, requests_of(asked), @bus.meter.now) }
   }
 
   now = @bus.meter.now
   ask_all(edit @nodes, (edit node) => node.requests = node.child.ask(:stop, now))
-  @take_last_offers()
+  @take_last_requests()
 }
 
-fn Simulation.take_last_offers(edit self) -> List<Event> {
+fn Simulation.take_last_requests(edit self) -> List<Event> {
   claim @bus.history == old @bus.history + result and @bus.meter.now == old @bus.meter.now
-  claim are_answers(result, @nodes, @bus.meter.now)
+  claim are_outcomes(result, requests_of(@nodes), @bus.meter.now)
   claim every id: Size { @bus.misses(id) == (old @bus).misses(id) }
 
   var events = List<Event>()

@@ -7,18 +7,21 @@ import ./timer { Timer, is_due, is_rising }
 // A message that a stand-in sends on a schedule.
 data Scheduled { sender: ControllerId, offer: Offer, timer: Timer }
 
-// The messages take their turns in the bus file's order of senders, and then most urgent first.
-pub type StandIns { turns: List<Scheduled>, pub readonly network: ProofOnly<Network> }
+// In each microsecond the messages take turns, in the bus file's order of senders, and then most
+// urgent first. A turn is a position in `scheduled`.
+pub type StandIns { scheduled: List<Scheduled>, pub readonly network: ProofOnly<Network> }
   // Each of the stand-ins' scheduled messages has exactly one turn, and no other message has any.
-  claim every turn in @turns {
-    schedule = @network.stand_in_schedule(turn.offer.message)
-    schedule?.recurrence == turn.timer.recurrence and schedule?.payload == turn.offer.payload
+  claim every entry in @scheduled {
+    schedule = @network.stand_in_schedule(entry.offer.message)
+    schedule?.recurrence == entry.timer.recurrence and schedule?.payload == entry.offer.payload
   }
   claim every id in 0..@network.messages.size {
-    @network.stand_in_schedule(id) is none or any turn in @turns { turn.offer.message == id }
+    @network.stand_in_schedule(id) is none or any entry in @scheduled { entry.offer.message == id }
   }
-  claim every later in 0..@turns.size {
-    every earlier in 0..later { @turns[earlier].offer.message != @turns[later].offer.message }
+  claim every later in 0..@scheduled.size {
+    every earlier in 0..later {
+      @scheduled[earlier].offer.message != @scheduled[later].offer.message
+    }
   }
 
 pub spec fn offer_times(events: [Event], id: Int) -> [Int] {
@@ -93,14 +96,14 @@ spec fn Scheduled.keeps_up(self, bus: Bus, has_had_turn: Bool) -> Bool {
 
 // Whether the bus is taking this microsecond's offers, and the turns before `next` have been taken.
 pub spec fn StandIns.is_at_turn(self, next: Int, bus: Bus) -> Bool {
-  0 <= next <= @turns.size
+  0 <= next <= @scheduled.size
     and bus.follows(@network)
     and bus.is_taking_offers()
     and are_scheduled(bus.history, @network)
-    and every at, turn in @turns { turn.keeps_up(bus, at < next) }
+    and every turn, entry in @scheduled { entry.keeps_up(bus, turn < next) }
 }
 
-pub spec fn StandIns.have_offered(self, bus: Bus) -> Bool { @is_at_turn(@turns.size, bus) }
+pub spec fn StandIns.have_offered(self, bus: Bus) -> Bool { @is_at_turn(@scheduled.size, bus) }
 
 proof fn schedules_are_kept(stand_ins: StandIns, bus: Bus, network: Network) {
   about stand_ins.is_at_turn(0, bus), keeps_schedules(bus, network)
@@ -118,10 +121,10 @@ pub fn StandIns.new(network: Network) -> StandIns {
     }
   }
 
-  var turns = List<Scheduled>()
+  var scheduled = List<Scheduled>()
   for id, message in network.messages {
     if network.controllers[message.sender].is_stand_in() and message.schedule is some(schedule) {
-      turns.push(Scheduled {
+      scheduled.push(Scheduled {
         sender: message.sender,
         offer: Offer { message: id, payload: schedule.payload },
         timer: Timer(schedule.recurrence),
@@ -129,8 +132,8 @@ pub fn StandIns.new(network: Network) -> StandIns {
     }
   }
 
-  turns.sort_by(turn => turn.sender)
-  StandIns { turns, network: proof_only(network) }
+  scheduled.sort_by(entry => entry.sender)
+  StandIns { scheduled, network: proof_only(network) }
 }
 
 // Whether `events` has grown as the bus's history has, and by nothing from a controller that runs.
@@ -160,13 +163,13 @@ pub fn StandIns.offer_before(
   claim @is_at_turn(result, bus) and @network == old @network and bus.meter.now == old bus.meter.now
   claim are_recorded(events, old events, bus, old bus, @network)
 
-  var next = first
-  while next < @turns.size and @turns[next].sender < controller {
-    @take_turn(next, edit bus, edit events)
-    next += 1
+  var turn = first
+  while turn < @scheduled.size and @scheduled[turn].sender < controller {
+    @take_turn(turn, edit bus, edit events)
+    turn += 1
   }
 
-  next
+  turn
 }
 
 // Makes the rest of this microsecond's offers, from turn `first` on.
@@ -176,13 +179,15 @@ pub fn StandIns.offer_from(edit self, first: Size, edit bus: Bus, edit events: L
   claim @have_offered(bus) and @network == old @network and bus.meter.now == old bus.meter.now
   claim are_recorded(events, old events, bus, old bus, @network)
 
-  for next in first..@turns.size { @take_turn(next, edit bus, edit events) }
+  for turn in first..@scheduled.size { @take_turn(turn, edit bus, edit events) }
 }
 
-fn StandIns.take_turn(edit self, next: Size, edit bus: Bus, edit events: List<Event>) {
-  proved require next < @turns.size and @is_at_turn(next, bus)
+fn StandIns.take_turn(edit self, turn: Size, edit bus: Bus, edit events: List<Event>) {
+  proved require turn < @scheduled.size and @is_at_turn(turn, bus)
 
-  claim @is_at_turn(next + 1, bus) and @network == old @network and @turns.size == old @turns.size
+  claim @is_at_turn(turn + 1, bus)
+    and @network == old @network
+    and @scheduled.size == old @scheduled.size
   claim are_recorded(events, old events, bus, old bus, @network)
     and bus.meter.now == old bus.meter.now
 
@@ -196,9 +201,9 @@ fn StandIns.take_turn(edit self, next: Size, edit bus: Bus, edit events: List<Ev
       ) or offered_to.has_retry(offer.message))
   }
 
-  edit turn = @turns[next]
-  if turn.timer.take_turn(bus.meter.now, bus.can_retry(turn.offer.message)) {
-    events.push(bus.offer(turn.offer))
+  edit entry = @scheduled[turn]
+  if entry.timer.take_turn(bus.meter.now, bus.can_retry(entry.offer.message)) {
+    events.push(bus.offer(entry.offer))
   }
 }
 
@@ -223,13 +228,13 @@ pub fn StandIns.run_wire(edit self, edit bus: Bus, until: Int, edit events: List
     invariant bus.follows(@network) and are_scheduled(bus.history, @network)
     invariant every earlier in bus.history { earlier.at <= bus.meter.now }
     invariant bus.meter.now < pause or bus.is_taking_offers()
-    invariant every turn in @turns { turn.keeps_up(bus, true) }
+    invariant every entry in @scheduled { entry.keeps_up(bus, true) }
     invariant are_recorded(events, old events, bus, old bus, @network)
 
     events.push(event)
 
     // A delivery frees a mailbox and may make a message due. Those offers compete for the wire.
-    if event.kind is :delivered(_) and not @turns.is_empty() {
+    if event.kind is :delivered(_) and not @scheduled.is_empty() {
       @note_delivery(event.message, event.at)
       return
     }
@@ -237,27 +242,28 @@ pub fn StandIns.run_wire(edit self, edit bus: Bus, until: Int, edit events: List
 }
 
 fn StandIns.note_delivery(edit self, message: MessageId, now: Int) {
-  proved require every turn in @turns {
-    turn.timer.is_ready(now) and every at in turn.timer.heard { at < now }
+  proved require every entry in @scheduled {
+    entry.timer.is_ready(now) and every at in entry.timer.heard { at < now }
   }
 
-  claim @network == old @network and @turns.size == old @turns.size
-  claim every at, turn in @turns {
-    earlier = (old @turns)[at]
-    turn.offer == earlier.offer and turn.timer.has_noted(earlier.timer, message, now)
+  claim @network == old @network and @scheduled.size == old @scheduled.size
+  claim every turn, entry in @scheduled {
+    earlier = (old @scheduled)[turn]
+    entry.offer == earlier.offer and entry.timer.has_noted(earlier.timer, message, now)
   }
 
-  for edit turn in @turns { turn.timer.note_delivery(message, now) }
+  for edit entry in @scheduled { entry.timer.note_delivery(message, now) }
 }
 
 // The next time that a message is due, or `until` if that's sooner.
 fn StandIns.next_due(self, until: Int) -> Int {
-  claim result == until or any turn in @turns { turn.timer.next_due() == result }
-  claim result <= until and every turn in @turns { result <= (turn.timer.next_due() else until) }
+  claim result == until or any entry in @scheduled { entry.timer.next_due() == result }
+  claim result <= until
+    and every entry in @scheduled { result <= (entry.timer.next_due() else until) }
 
   var earliest = until
-  for turn in @turns {
-    if turn.timer.next_due() is some(due) { earliest = min(earliest, due) }
+  for entry in @scheduled {
+    if entry.timer.next_due() is some(due) { earliest = min(earliest, due) }
   }
 
   earliest
