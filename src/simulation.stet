@@ -7,7 +7,7 @@ import ./child { Child, Patience }
 import ./faults { Fault }
 import ./network { Controller, ControllerId, Name, Network, max_time }
 import ./protocol
-import ./stand_ins { StandIns, answers_in, are_recorded, keeps_schedules }
+import ./stand_ins { StandIns, are_recorded, keeps_schedules }
 
 pub data ControllerFailed { name: Name, fault: Fault }
 
@@ -48,6 +48,14 @@ spec fn running_ids(controllers: [Controller]) -> [Int] {
 // The controllers' latest requests, in the bus file's order and then in the order they were
 // written.
 spec fn requests_of(nodes: [Node]) -> [Request] { nodes.flat_map(node => node.requests) }
+
+// The withdrawals among these events, and the offers that were made by controllers that run.
+spec fn answers_in(events: [Event], network: Network) -> [Event] {
+  events.filter(
+    event => event.kind is :withdrawn | :nothing_to_withdraw
+      or (event.kind is :offered(_) and not network.is_from_stand_in(event.message))
+  )
+}
 
 // Whether these events are what came of these requests, one for each and in order.
 spec fn are_outcomes(events: [Event], requests: [Request], now: Int) -> Bool {
@@ -222,11 +230,15 @@ fn take_tick_requests(
   for node in nodes {
     invariant bus.history == old bus.history + events and bus.meter.now == old bus.meter.now
 
+    spec earlier = events
     turn = stand_ins.offer_before(node.id, turn, edit bus, edit events)
+    prove answers_in(events, network) == answers_in(earlier, network)
     take_answer(edit bus, node.requests, network, edit events)
   }
 
+  spec answered = events
   stand_ins.offer_from(turn, edit bus, edit events)
+  prove answers_in(events, network) == answers_in(answered, network)
   events
 }
 

@@ -45,14 +45,6 @@ pub spec fn trigger_times(events: [Event], recurrence: Recurrence) -> [Int] {
   )
 }
 
-// The withdrawals among these events, and the offers that were made by controllers that run.
-pub spec fn answers_in(events: [Event], network: Network) -> [Event] {
-  events.filter(
-    event => event.kind is :withdrawn | :nothing_to_withdraw
-      or (event.kind is :offered(_) and not network.is_from_stand_in(event.message))
-  )
-}
-
 // Whether each stand-in's offer among these events has a schedule, carries its payload and is never
 // withdrawn.
 pub spec fn are_scheduled(events: [Event], network: Network) -> Bool {
@@ -136,7 +128,8 @@ pub fn StandIns.new(network: Network) -> StandIns {
   StandIns { scheduled, network: proof_only(network) }
 }
 
-// Whether `events` has grown as the bus's history has, and by nothing from a controller that runs.
+// Whether `events` has grown as the bus's history has, by just the wire's events and stand-ins'
+// offers.
 pub spec fn are_recorded(
   events: [Event],
   earlier: [Event],
@@ -146,7 +139,10 @@ pub spec fn are_recorded(
 ) -> Bool {
   earlier.is_prefix_of(events)
     and bus.history == before.history + events[earlier.size..]
-    and answers_in(events, network) == answers_in(earlier, network)
+    and every event in events[earlier.size..] {
+      event.kind is :started | :delivered(_)
+        or (event.kind is :offered(_) and network.is_from_stand_in(event.message))
+    }
 }
 
 // Makes this microsecond's offers from turn `first` on, until it's the turn of `controller`, which
