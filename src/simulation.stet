@@ -124,9 +124,22 @@ const batch_size = 1000
 pub fn Simulation.advance(edit self, end: Int) -> List<Event> {
   proved require @bus.meter.now < end
 
-  claim if fails { identical(@bus, old @bus) }
+  spec began = old @bus.meter.now
+  spec is_tick = old @bus.meter.now == old @next_tick
+
+  // A tick that some controller didn't answer leaves no mark on the bus.
+  claim if fails { is_tick and identical(@bus, old @bus) }
   claim if succeeds { @bus.history == old @bus.history + result }
-  claim if succeeds { old @bus.meter.now < @bus.meter.now <= end }
+  claim if succeeds { began < @bus.meter.now <= end }
+
+  // A tick is paused only for a full batch, and never without stand-ins' traffic.
+  claim if succeeds {
+    @bus.meter.now == min(@next_tick, end) or result.size >= batch_size
+  }
+
+  claim if succeeds and @network.has_no_stand_in_traffic() {
+    @bus.meter.now == min(@next_tick, end)
+  }
 
   // With no controller to ask, only a full batch of events stops it short of the end. So the number
   // of calls that a run takes doesn't grow with its ticks.
@@ -140,74 +153,47 @@ pub fn Simulation.advance(edit self, end: Int) -> List<Event> {
   claim never uses Bus.withdraw except [take_answer]
 
   // The controllers are asked at each tick, and at no other time.
-  claim ask_all.calls.size == if old @bus.meter.now == old @next_tick { 1 } else { 0 }
+  // - That `ask_all` asks each one once, keeps their order and misses no fault is only tested.
+  claim ask_all.calls.size == if is_tick { 1 } else { 0 }
+  claim if succeeds {
+    @next_tick == old @next_tick + (if is_tick { @tick_length() } else { 0 })
+  }
+
   claim if succeeds and not @nodes.is_empty() {
     @next_tick == old @next_tick + ask_all.calls.size * @network.timing.tick_us
   }
 
-  if @bus.meter.now == @next_tick { @tick(end) } else { @resume(end) }
-}
-
-// Collects one tick's requests, and runs the wire.
-fn Simulation.tick(edit self, end: Int) -> List<Event> {
-  proved require @bus.meter.now < end
-
-  // A tick that some controller didn't answer leaves no mark on the bus.
-  claim if fails { identical(@bus, old @bus) }
-  claim if succeeds { @bus.history == old @bus.history + result }
-  claim if succeeds {
-    @next_tick == old @bus.meter.now + @tick_length() and old @bus.meter.now < @bus.meter.now <= end
-  }
-
-  // A tick is paused only for a full batch, and never without stand-ins' traffic.
-  claim if succeeds {
-    @bus.meter.now == min(@next_tick, end) or result.size >= batch_size
-  }
-
-  claim if succeeds and @network.has_no_stand_in_traffic() {
-    @bus.meter.now == min(@next_tick, end)
-  }
-
-  // The bus gets each request of the tick before the wire moves, and no others but the stand-ins'.
-  // - That `ask_all` asks each one once, keeps their order and misses no fault is only tested.
-  claim ask_all.calls.size == 1
   claim before ask_all(nodes, _) { identical(nodes, old @nodes) }
-  claim before Child.ask(_, prompt, at) { prompt is :tick and at == old @bus.meter.now }
-  claim if succeeds { Child.ask.calls.size == @nodes.size }
-  claim if succeeds {
+  claim before Child.ask(_, prompt, at) { prompt is :tick and at == began }
+  claim if succeeds and is_tick { Child.ask.calls.size == @nodes.size }
+
+  // The bus gets each request of a tick before the wire moves, and no others but the stand-ins'.
+  claim if succeeds and is_tick {
     any ask_all(asked, _) returned _ {
-      are_outcomes(answers_in(result, @network), requests_of(asked), old @bus.meter.now)
+      are_outcomes(answers_in(result, @network), requests_of(asked), began)
     }
   }
 
+  claim if succeeds and not is_tick { answers_in(result, @network).size == 0 }
+
   // A delivery goes to all of its subscribers and nobody else. Only its sender hears what became of
   // an offer.
-  claim if succeeds {
+  claim if succeeds and is_tick {
     any ask_all(asked, _) returned _ { have_heard(@nodes, asked, @network, result) }
   }
 
+  claim if succeeds and not is_tick { have_heard(@nodes, old @nodes, @network, result) }
+
   now = @bus.meter.now
-  ask_all(edit @nodes, (edit node) => node.requests = node.child.ask(:tick, now))
-
-  @next_tick = now + @tick_length()
-  var events = take_tick_requests(edit @bus, edit @stand_ins, @nodes, @network)
-  run_batch(edit @bus, edit @stand_ins, min(@next_tick, end), edit events)
-  @announce(events)
-  events
-}
-
-// Goes on with a tick that was paused.
-fn Simulation.resume(edit self, end: Int) -> List<Event> {
-  proved require @bus.meter.now < min(@next_tick, end)
-
-  claim @bus.history == old @bus.history + result and @next_tick == old @next_tick
-  claim old @bus.meter.now < @bus.meter.now <= end
-  claim @bus.meter.now == min(@next_tick, end) or result.size >= batch_size
-  claim answers_in(result, @network).size == 0
-  claim have_heard(@nodes, old @nodes, @network, result)
-
   var events = List<Event>()
-  @stand_ins.offer_from(0, edit @bus, edit events)
+  if now == @next_tick {
+    ask_all(edit @nodes, (edit node) => node.requests = node.child.ask(:tick, now))
+    @next_tick = now + @tick_length()
+    events = take_tick_requests(edit @bus, edit @stand_ins, @nodes, @network)
+  } else {
+    @stand_ins.offer_from(0, edit @bus, edit events)  // This goes on with a tick that was paused.
+  }
+
   run_batch(edit @bus, edit @stand_ins, min(@next_tick, end), edit events)
   @announce(events)
   events
