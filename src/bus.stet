@@ -37,6 +37,12 @@ pub type Bus {
   needs_settling: Bool = false,  // Whether an offer was withdrawn since the last delivery.
   pub readonly history: ProofOnly<List<Event>> = proof_only([]),  // Every event so far.
 }
+  // The outboxes are in the network's order, with the most urgent first.
+  claim every later in 0..@outboxes.size {
+    every earlier in 0..later {
+      @outboxes[earlier].message.priority < @outboxes[later].message.priority
+    }
+  }
   // No controller holds more offers than it has mailboxes.
   claim every id, sender in @senders {
     sender.held == held_by(@outboxes, id) and sender.held <= sender.mailboxes
@@ -576,17 +582,7 @@ pub fn Bus.open_delays(self, message: MessageId) -> List<Delay> {
 fn Bus.most_urgent(self) -> MessageId? {
   claim if result is some(id) { is_most_urgent(@outboxes, id) } else { is_quiet(@outboxes) }
 
-  var winner: MessageId? = none
-  for id, outbox in @outboxes {
-    if outbox.queue.is_empty() { continue }
-    if winner is some(best) and @outboxes[best].message.priority <= outbox.message.priority {
-      continue
-    }
-
-    winner = id
-  }
-
-  winner
+  @outboxes.find_where(outbox => not outbox.queue.is_empty())
 }
 
 fn Bus.start(edit self, message: MessageId) -> Event {

@@ -205,7 +205,7 @@ type Step = offer(message: Few, bytes: Few) | withdraw(message: Few) | run(Few)
 data Kind { priority: u8, is_rear: Bool, is_queued: Bool, slack: Few }
 
 fn tiny_network(kinds: [Kind; 4], mailboxes: [Few; 2]) -> Network {
-  var network = samples.network_of(List.filled_by(4, id => Message {
+  messages = List.filled_by(4, id => Message {
     ..samples.message(
       "m{id}",
       Int(kinds[id].priority) * 4 + id,
@@ -213,8 +213,9 @@ fn tiny_network(kinds: [Kind; 4], mailboxes: [Few; 2]) -> Network {
     ),
     is_queued: kinds[id].is_queued,
     deadline: 1 + 2 * kinds[id].slack,
-  }))
+  })
 
+  var network = samples.network_of(messages.sorted_by(message => message.priority))
   network.timing = Timing { tick_us: 1, frame_us: 1, byte_us: 1 }
   for id, count in mailboxes { network.controllers[id].mailboxes = count + 1 }
   network

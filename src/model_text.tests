@@ -100,7 +100,7 @@ fn explanation(model: Model, wait: Waited) -> Text {
     for id, share in miss.traffic.shares {
       if share.time != time { continue }
       name = messages[id].name
-      role: Text = match (id - wait.message).sign() {
+      role: Text = match (messages[id].priority - late.priority).sign() {
         -1 => "outranked by {name}"
         0 => "sending {name} itself"
         else => "blocked by {name}"

@@ -12,7 +12,7 @@ pub type Offset = Int where 0 <= it <= max_time
 // A stand-in makes its own payloads, so the bus file alone mustn't ask for a huge one.
 const max_scheduled_bytes = 65_535
 
-// Positions in a Network's lists.
+// Positions in a Network's lists. Of two messages, the one with the lower id is the more urgent.
 pub type ControllerId = Size
 pub type MessageId = Size
 
@@ -37,7 +37,7 @@ pub data Schedule { recurrence: Recurrence, payload: List<u8> }
 
 pub data Message {
   name: Name,
-  priority: Int,  // The lowest number is the most urgent.
+  priority: Int,  // The lowest number is the most urgent, and so has the lowest id.
   sender: ControllerId,
   subscribers: List<ControllerId>,
   max_bytes: Size,
@@ -47,7 +47,12 @@ pub data Message {
 }
 
 pub data Timing { tick_us: Span, frame_us: Span, byte_us: Size }
-pub data Network { timing: Timing, controllers: List<Controller>, messages: List<Message> }
+
+// The most urgent is first. All that goes by urgency goes by this order, and not by `priority`.
+pub type MessagesByUrgency = List<Message>
+  where every id in 1..it.size { it[id - 1].priority < it[id].priority }
+
+pub data Network { timing: Timing, controllers: List<Controller>, messages: MessagesByUrgency }
 
 pub data Invalid { reason: Text }
 
@@ -92,15 +97,17 @@ pub spec fn Network.has_no_stand_in_traffic(self) -> Bool {
 // How long a payload of this size occupies the wire.
 pub fn Timing.wire_time(self, bytes: Size) -> Int { @frame_us + @byte_us * bytes }
 
-// Reads a bus file. Its messages come out with the most urgent first.
+// Reads a bus file.
 pub fn parse(text: [u8]) -> Network {
   file = json.decode_strict<BusFile>(text) catch e { fail Invalid { reason: "{e}" } }
   check_distinct("two controllers are named", file.controllers.map(each => "{each.name}"))
   check_distinct("two messages are named", file.messages.map(each => "{each.name}"))
   check_distinct("two messages have priority", file.messages.map(each => "{each.priority}"))
 
-  var messages = file.messages.map(entry => file.resolve(entry))
-  messages.sort_by(message => message.priority)
+  // Ids are positions in the sorted file, but the mistake to report is the first as it was written.
+  sorted = BusFile { ..file, messages: file.messages.sorted_by(entry => entry.priority) }
+  resolved = Map.of(file.messages, entry => (entry.priority, sorted.resolve(entry)))
+  messages = sorted.messages.map(entry => resolved[entry.priority])
   Network { timing: file.timing, controllers: file.controllers, messages }
 }
 
@@ -172,14 +179,13 @@ fn BusFile.recurrence(self, entry: MessageEntry) -> Recurrence? {
 }
 
 fn BusFile.trigger_named(self, name: Str, entry: MessageEntry) -> MessageId {
-  trigger = @messages.first_where(message => message.name == name)
+  trigger = @messages.find_where(message => message.name == name)
     else fail entry.invalid("comes after \"{name}\", which isn't a message")
-  if not trigger.subscribers.has(entry.sender) {
+  if not @messages[trigger].subscribers.has(entry.sender) {
     fail entry.invalid("comes after {name}, which {entry.sender} doesn't subscribe to")
   }
 
-  // This is its position once the messages are sorted.
-  @messages.count(message => message.priority < trigger.priority)
+  trigger
 }
 
 fn BusFile.controller_named(self, name: Str, entry: MessageEntry) -> ControllerId {

@@ -47,6 +47,11 @@ test "a file that contradicts itself is rejected" {
   expect rejection(`"sender": "abs"`, `"sender": "x"`) == "brake names x, which isn't a controller"
 }
 
+test "of two mistakes, the first in the file is named, though its message is less urgent" {
+  text = sample.replace(`"sender": "dash"`, `"sender": "x"`).replace(`["dash"]`, `["y"]`)
+  expect parse(text) fails Invalid { reason: "log names x, which isn't a controller" }
+}
+
 test "a value that's out of range, or a misspelled field, is named" {
   expect rejection(`"tick_us": 1000`, `"tick_us": 0`).contains("timing.tick_us")
   expect rejection(`"frame_us": 400`, `"frame_us": 0`).contains("timing.frame_us")

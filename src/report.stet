@@ -3,7 +3,7 @@ import codec
 import ./bus { Event }
 import ./delays { Delay, Miss }
 import ./meter { Traffic }
-import ./network { Message, MessageId, Network }
+import ./network { MessageId, Network }
 
 // Shows simulated time exactly, in milliseconds. A total over many misses may not fit in an Int.
 pub fn ms(micros: i128) -> Text { "{micros / 1000}.{Int(micros % 1000).zero_pad(3)} ms" }
@@ -30,7 +30,7 @@ pub fn explain_miss(network: Network, id: MessageId, delay: Delay, miss: Miss) -
   var text = "MISSED {message.name}: offered at {ms(delay.since)}, "
   text.add("{outcome} after {ms(delay.length)}, deadline {ms(message.deadline)}\n")
 
-  for (time, cause) in causes(network, message, miss.traffic) {
+  for (time, cause) in causes(network, id, miss.traffic) {
     text.add("{ms(time).pad_start(12)}  {cause}\n")
   }
 
@@ -54,14 +54,12 @@ pub fn explain_miss(network: Network, id: MessageId, delay: Delay, miss: Miss) -
   text
 }
 
-// The parts of a delay, longest first.
-fn causes(network: Network, late: Message, traffic: Traffic) -> List<(Int, Text)> {
+// The parts of a delay, longest first. A tie keeps the order of ids, so the more urgent is first.
+fn causes(network: Network, late: MessageId, traffic: Traffic) -> List<(Int, Text)> {
   var parts = List<(Int, Text)>()
   for id, share in traffic.shares {
     if share.time == 0 { continue }
-    parts.push(
-      (share.time, "{role(network.messages[id], late)} ({share.frames.with_noun("frame")})")
-    )
+    parts.push((share.time, "{role(network, id, late)} ({share.frames.with_noun("frame")})"))
   }
 
   // The wire is never idle while a mailbox is in use, so there's no other kind of unblamed time.
@@ -73,8 +71,9 @@ fn causes(network: Network, late: Message, traffic: Traffic) -> List<(Int, Text)
   parts
 }
 
-fn role(carried: Message, late: Message) -> Text {
-  if carried.priority < late.priority { return "outranked by {carried.name}" }
-  if carried.priority > late.priority { return "blocked by {carried.name}" }
-  "sending {carried.name} itself"
+fn role(network: Network, carried: MessageId, late: MessageId) -> Text {
+  name = network.messages[carried].name
+  if carried < late { return "outranked by {name}" }
+  if carried > late { return "blocked by {name}" }
+  "sending {name} itself"
 }

@@ -124,7 +124,7 @@ pub fn StandIns.new(network: Network) -> StandIns {
     }
   }
 
-  scheduled.sort_by(entry => entry.sender)
+  scheduled.sort_by(entry => (entry.sender, entry.offer.message))
   StandIns { scheduled, network: proof_only(network) }
 }
 

@@ -110,6 +110,7 @@ fn row(outbox: Outbox, record: Record) -> List<Text> {
   ]
 }
 
+// The largest are first. In a tie that's the lower id, which is the more urgent.
 fn rival_list(bus: Bus, record: Record) -> Text {
   rivals = record.rivals.entry_list().sorted_by(rival => (-rival.value, rival.key))
   named = rivals.first_items(rivals_shown)
