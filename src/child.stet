@@ -3,7 +3,7 @@
 import exec
 import tasks
 import ./bus { Request }
-import ./faults { Alarm, Exit, judge }
+import ./faults { Alarm, ExitStatus, judge }
 import ./network { ControllerId, Network }
 import ./pipes { Listener, Listening, Pipes, send }
 import ./process { Process }
@@ -61,7 +61,7 @@ pub fn Child.ask(edit self, prompt: Prompt, now: Int) -> List<Request> {
 
   news = replace(edit @news, "")
   (probe, timeout) = (@process.probe(), @timeout)
-  var alarm: Alarm? = none, exit: Exit? = none
+  var alarm: Alarm? = none, exit: ExitStatus? = none
 
   // An alarm cancels the waits of the exchange.
   var answer = with Listening = Listener {} {
@@ -69,7 +69,7 @@ pub fn Child.ask(edit self, prompt: Prompt, now: Int) -> List<Request> {
       edit alarm,
       () => {
         heard = @pipes.exchange(news, prompt, now)
-        if heard.reply.needs_exit() { exit = @process.wait() }
+        if heard.state.needs_exit() { exit = @process.wait() }
         heard
       },
       (edit raised) => raised = wait_for_alarm(probe, prompt, timeout),
@@ -79,11 +79,11 @@ pub fn Child.ask(edit self, prompt: Prompt, now: Int) -> List<Request> {
   if alarm is some(:helpers_overdue) {
     @pipes.close()
     @process.kill_helpers()
-    answer.reply = answer.reply.after_kill(prompt)
-    if answer.reply.needs_exit() and exit is none { exit = @process.wait() }
+    answer.state = answer.state.after_kill(prompt)
+    if answer.state.needs_exit() and exit is none { exit = @process.wait() }
   }
 
-  if judge(prompt, answer.reply, alarm, exit) is some(fault) { fail fault }
+  if judge(prompt, answer.state, alarm, exit) is some(fault) { fail fault }
   @latest_answer = proof_only(answer.requests)
   answer.requests
 }

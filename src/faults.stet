@@ -35,7 +35,7 @@ pub fn Fault.describe(self) -> Text {
 }
 
 // How far the exchange of lines got.
-pub type Reply =
+pub type AnswerState =
   | done             // It answered a tick, and all of its news was sent.
   | ended            // Its output ended, as it should after `stop`.
   | cut_line(Fault)  // Its output ended in part of a line, which may be the work of a crash.
@@ -51,14 +51,14 @@ pub type Alarm =
   | helpers_overdue  // The controller is over, and what it left running has had its time.
 
 // How a controller's command ended.
-pub type Exit = exited(Int) | killed(Int)
+pub type ExitStatus = exited(Int) | killed(Int)
 
 // Whether it can't be judged until the command's exit is known.
-pub fn Reply.needs_exit(self) -> Bool { self is :ended | :cut_line(_) }
+pub fn AnswerState.needs_exit(self) -> Bool { self is :ended | :cut_line(_) }
 
 // Killing a controller's helpers ends its output, and leaves nobody to read its news. A tick that
 // they had answered still counts.
-pub fn Reply.after_kill(self, prompt: Prompt) -> Reply {
+pub fn AnswerState.after_kill(self, prompt: Prompt) -> AnswerState {
   match self {
     :unread => if prompt is :tick { :done } else { :ended }
     :silent => :ended
@@ -67,9 +67,9 @@ pub fn Reply.after_kill(self, prompt: Prompt) -> Reply {
 }
 
 // `exit` is none if it wasn't needed, or didn't come in time.
-pub fn judge(prompt: Prompt, reply: Reply, alarm: Alarm?, exit: Exit?) -> Fault? {
+pub fn judge(prompt: Prompt, state: AnswerState, alarm: Alarm?, exit: ExitStatus?) -> Fault? {
   if alarm is some(:stopped_by_terminal) { return :used_terminal }
-  match reply {
+  match state {
     :done => none
     :ended => unclean(exit) else if prompt is :tick { Fault.exited(0) } else { none }
     :cut_line(fault) => unclean(exit) else fault
@@ -83,7 +83,7 @@ pub fn judge(prompt: Prompt, reply: Reply, alarm: Alarm?, exit: Exit?) -> Fault?
   }
 }
 
-fn unclean(exit: Exit?) -> Fault? {
+fn unclean(exit: ExitStatus?) -> Fault? {
   match exit {
     some(:exited(0)) => none
     some(:exited(code)) => :exited(code)

@@ -3,7 +3,7 @@ import net
 import streams
 import tasks
 import ./bus { Request }
-import ./faults { Fault, Reply }
+import ./faults { Fault, AnswerState }
 import ./protocol { Line, Prompt, Vocabulary }
 
 // Tells the watchdog, which is in another task, that there's no answer left to wait for.
@@ -30,7 +30,7 @@ pub type Pipes {
   lines_read: ProofOnly<List<RawLine>> = proof_only([]),
 }
 
-pub data Answer { requests: List<Request>, reply: Reply }
+pub data Answer { requests: List<Request>, state: AnswerState }
 
 pub spec fn Pipes.line_count(self) -> Int { @lines_read.size }
 
@@ -62,11 +62,11 @@ pub fn Pipes.new(
 // Sends the news and the prompt, and reads the answer. After `stop`, it also closes the input and
 // reads to the end of the output.
 pub fn Pipes.exchange(edit self, take news: Text, prompt: Prompt, now: Int) -> Answer {
-  claim if result.reply is not :mistake(_) | :cut_line(_) {
+  claim if result.state is not :mistake(_) | :cut_line(_) {
     @wrote(result.requests, old @lines_read.size, now)
   }
 
-  claim if prompt is :tick and result.reply is :done | :unread {
+  claim if prompt is :tick and result.state is :done | :unread {
     @lines_read.size == old @lines_read.size + result.requests.size + 1
   }
 
@@ -77,8 +77,8 @@ pub fn Pipes.exchange(edit self, take news: Text, prompt: Prompt, now: Int) -> A
   var (answer, is_sent) = tasks.all(
     () => {
       heard = @read_answer(now)
-      if heard.reply is :mistake(_) { tasks.cancel_siblings() }
-      if heard.reply is :cut_line(_) { Listening.stop() }
+      if heard.state is :mistake(_) { tasks.cancel_siblings() }
+      if heard.state is :cut_line(_) { Listening.stop() }
       heard
     },
     () => {
@@ -88,13 +88,13 @@ pub fn Pipes.exchange(edit self, take news: Text, prompt: Prompt, now: Int) -> A
     },
   )
 
-  answer.reply = match (prompt, answer.reply) {
+  answer.state = match (prompt, answer.state) {
     (_, :done) | (:stop, :ended) if not is_sent => :unread
     (:stop, :done) => @read_line() else :mistake(:wrote_after_stop)
-    (_, reply) => reply
+    (_, state) => state
   }
 
-  if answer.reply is :ended { Listening.stop() }
+  if answer.state is :ended { Listening.stop() }
   answer
 }
 
@@ -107,7 +107,7 @@ pub fn send(input: net.ConnId, text: Str) -> Bool {
 
 // Reads up to a `done`, or as far as it can.
 fn Pipes.read_answer(edit self, now: Int) -> Answer {
-  claim if result.reply is not :mistake(_) | :cut_line(_) {
+  claim if result.state is not :mistake(_) | :cut_line(_) {
     @wrote(result.requests, old @lines_read.size, now)
   }
 
@@ -115,16 +115,16 @@ fn Pipes.read_answer(edit self, now: Int) -> Answer {
   loop {
     invariant @lines_read.size == old @lines_read.size + requests.size
 
-    if @read_line() is some(reply) { return Answer { requests, reply } }
+    if @read_line() is some(state) { return Answer { requests, state } }
     line = @vocabulary.parse(@lines.line(), now) catch mistake {
       fault = Fault.bad_line(@lines.line().utf8_lossy(), mistake)
       is_whole = @lines.line_with_ending().ends_with("\n")
-      return Answer { requests, reply: if is_whole { :mistake(fault) } else { :cut_line(fault) } }
+      return Answer { requests, state: if is_whole { :mistake(fault) } else { :cut_line(fault) } }
     }
 
-    :request(request) = line else return Answer { requests, reply: :done }
+    :request(request) = line else return Answer { requests, state: :done }
     if requests.size == @max_requests {
-      return Answer { requests, reply: :mistake(:too_many_requests) }
+      return Answer { requests, state: :mistake(:too_many_requests) }
     }
 
     requests.push(request)
@@ -132,7 +132,7 @@ fn Pipes.read_answer(edit self, now: Int) -> Answer {
 }
 
 // Moves `lines` to the next line, or else returns why there isn't one.
-fn Pipes.read_line(edit self) -> Reply? {
+fn Pipes.read_line(edit self) -> AnswerState? {
   has_line = @output.next_line(edit @lines, allow_unfinished_line: true) catch e {
     return match e.cause {
       :gone => :ended

@@ -3,7 +3,7 @@ import exec
 import io
 import net
 import tasks
-import ./faults { Exit, Fault }
+import ./faults { ExitStatus, Fault }
 import ./network { CommandLine, Name }
 import ./procfs { Progress }
 
@@ -45,7 +45,7 @@ pub fn Process.start(
 }
 
 // Waits until the command and its helpers are all gone. Returns none if that wait is canceled.
-pub fn Process.wait(self) -> Exit? {
+pub fn Process.wait(self) -> ExitStatus? {
   if exec.wait_and_kill_leftovers(@tree) == true {
     io.print_error(
       "pretendbus: what {@name} left running was killed, and may have had more to write"
